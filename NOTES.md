@@ -1,0 +1,15 @@
+# Notes
+
+## Open questions about the spec
+- **May a declaration stay if it only repeats what its node would inherit?** It changes no value, so it costs nothing, and keeping it would disturb less. Read that way, the thousand devices would keep their thousand copies. So a placement declares a value only at the top, at a pin, and where the value changes. The tie between equally cheap placements is broken among those.
+- **What does the top inherit?** Nothing. As in Sankoff's method, a top node always has a value, so it always declares one, and that's free. A system with a built-in default is described by a pinned node above the real top.
+- **Is "equally good" the same cost, or also the same disturbance?** The same cost. Each alternative says how many more existing declarations it would remove, so a caller can apply the stricter reading.
+
+## Rules that must always hold
+1. Once the plan is applied, every leaf has a value that it accepts.
+2. A pinned declaration is never removed or changed.
+3. No valid placement costs less than the plan, and the cost that's reported is the true one.
+4. No equally cheap placement disturbs fewer existing declarations.
+5. A choice that's called forced is the same in every cheapest placement, and every alternative that's listed is part of one.
+6. Every existing declaration is either kept or removed, and nothing else is.
+7. A hierarchy that has a valid placement gets a plan, if its cost fits in an Int. Any other is refused with the reason.
