@@ -1,0 +1,50 @@
+// A hierarchy in the form that the search works on, with numbers in place of names and values.
+
+pub type NodeId = Size
+pub type ValueId = Size
+pub type Cost = Int where it >= 0
+
+// `allowed` lists the values that the node may end up with, and `existing` is the one that it
+// declares today. A pin allows only its own value.
+pub data Node { parent: NodeId?, allowed: List<ValueId>, existing: ValueId?, is_pinned: Bool }
+  where not allowed.is_empty(), not is_pinned or allowed.all(value => existing == value)
+
+// A parent comes before its children, so one loop can go down the tree or up it, however deep it
+// is. `costs[from][to]` is the cost of declaring `to` below a parent that has `from`.
+pub data Tree { nodes: List<Node>, costs: List<List<Cost>> }
+  where every id, node in nodes {
+    if node.parent is some(parent) { parent < id }
+  }
+
+// What a placement, or a part of one, is judged by. The cost is wide enough for every node to pay
+// the largest Cost, which a caller may well use to mean "never".
+pub data Score { cost: i128 = 0, removed: Int = 0, added: Int = 0 }
+
+pub fn Score.plus(self, other: Score) -> Score {
+  Score { cost: @cost + other.cost, removed: @removed + other.removed, added: @added + other.added }
+}
+
+// The cost comes first. Ties go to the fewest removals, and then to the fewest additions.
+pub fn Score.beats(self, other: Score) -> Bool {
+  if @cost != other.cost { return @cost < other.cost }
+  if @removed != other.removed { return @removed < other.removed }
+  @added < other.added
+}
+
+// Says whether the node has a declaration when it ends up with `value`. `inherited` is its parent's
+// value, or none at the top.
+pub fn Node.declares(self, inherited: ValueId?, value: ValueId) -> Bool {
+  @is_pinned or inherited != value
+}
+
+// Scores one node's own part of a placement.
+pub fn Tree.score_at(self, id: NodeId, inherited: ValueId?, value: ValueId) -> Score {
+  node = @nodes[id]
+  declares = node.declares(inherited, value)
+  keeps = declares and node.existing == value
+  Score {
+    cost: if inherited is some(from) and from != value { @costs[from][value] } else { 0 },
+    removed: Int(node.existing is not none and not keeps),
+    added: Int(declares and not keeps),
+  }
+}
