@@ -1,0 +1,157 @@
+// The hierarchy as a caller describes it, by names and values in any order, and how that's checked
+// and numbered for the search.
+
+import ./tree as numbered { Cost, NodeId, Tree, ValueId }
+
+pub data Declared<V> { value: V, is_pinned: Bool = false }
+
+// `accepts` is none for a node that may have any value, such as a group. `declared` is the
+// declaration that the node has today.
+pub data Node<V> { name: Text, parent: Text?, accepts: List<V>?, declared: Declared<V>? = none }
+
+// Gives the node an existing declaration, which a plan may remove.
+pub fn Node.declaring(take self, take value: V) -> Node<V> {
+  Node { ..self, declared: Declared { value } }
+}
+
+// Gives the node an existing declaration, which has to stay.
+pub fn Node.pinned_to(take self, take value: V) -> Node<V> {
+  Node { ..self, declared: Declared { value, is_pinned: true } }
+}
+
+// Why there's no plan. A Text is the name of a node.
+pub type Problem =
+  | duplicate_name(Text)
+  | unknown_parent(Text)
+  | cycle(Text)
+  | accepts_nothing(Text)
+  | unacceptable_pin(Text)
+  | no_values
+  | negative_cost(Int)
+
+Problem is Shown {
+  fn text(self) -> Text {
+    match self {
+      :duplicate_name(name) => "more than one node is named \"{name}\""
+      :unknown_parent(name) => "the parent of \"{name}\" isn't in the hierarchy"
+      :cycle(name) => "\"{name}\" is its own ancestor"
+      :accepts_nothing(name) => "\"{name}\" accepts no value"
+      :unacceptable_pin(name) => "\"{name}\" is pinned to a value that it doesn't accept"
+      :no_values => "no value is accepted or declared anywhere, so the top has none to declare"
+      :negative_cost(cost) => "a change of value costs {cost}, which is less than 0"
+    }
+  }
+}
+
+// `ids[i]` is the number of the caller's node i, and a ValueId is a position in `values`.
+pub data Numbering<V> { tree: Tree, ids: List<NodeId>, values: List<V> }
+
+pub fn number<V: Key + Copy>(
+  nodes: [Node<V>],
+  cost: fn(V, V) -> Int,
+  other_values: [V],
+) -> Numbering<V> fails Problem {
+  parents = parent_positions(nodes)
+  order = parents_first(nodes, parents)
+  var ids = List<NodeId>.filled(nodes.size, 0)
+  for id, position in order { ids[position] = id }
+
+  values = values_in_play(nodes, other_values)
+  tree_nodes = order.map(position => {
+    number_node(nodes[position], parents[position].map(parent => ids[parent]), values)
+  })
+
+  value_list = values.keys()
+  Numbering {
+    tree: Tree { nodes: tree_nodes, costs: cost_table(value_list, cost) },
+    ids,
+    values: value_list,
+  }
+}
+
+fn parent_positions<V>(nodes: [Node<V>]) -> List<Size?> fails Problem {
+  var names = Set<Str>()
+  for node in nodes {
+    if not names.add(node.name) { fail :duplicate_name(node.name) }
+  }
+
+  nodes.map(node => {
+    parent = node.parent else return none
+    names.position(parent) else fail Problem.unknown_parent(node.name)
+  })
+}
+
+type Visit = not_yet | on_path | placed
+
+// Orders the positions so that each parent comes before its children. From each node it climbs to
+// one that's already placed, and then places the path that it climbed, from the top down.
+fn parents_first<V>(nodes: [Node<V>], parents: [Size?]) -> List<Size> fails Problem {
+  var order = List<Size>(), path = List<Size>(), visits = List.filled(nodes.size, Visit.not_yet)
+  for start in 0..nodes.size {
+    var next: Size? = start
+    while next is some(position) and visits[position] != :placed {
+      decreases visits.count(visit => visit == :not_yet)
+
+      if visits[position] == :on_path { fail :cycle(nodes[position].name) }
+      visits[position] = :on_path
+      path.push(position)
+      next = parents[position]
+    }
+
+    for position in reverse path {
+      visits[position] = :placed
+      order.push(position)
+    }
+
+    path.clear()
+  }
+
+  order
+}
+
+fn values_in_play<V: Key + Copy>(nodes: [Node<V>], other_values: [V]) -> Set<V> {
+  var values = Set<V>()
+  for node in nodes {
+    if node.accepts is some(accepted) { values.extend(accepted) }
+    if node.declared is some(declared) { values.add(declared.value) }
+  }
+
+  values.extend(other_values)
+  values
+}
+
+fn number_node<V: Key + Copy>(node: Node<V>, parent: NodeId?, values: Set<V>) -> numbered.Node
+    fails Problem {
+  var allowed = if node.accepts is some(accepted) {
+    if accepted.is_empty() { fail :accepts_nothing(node.name) }
+    Set.of(accepted.map(value => id_of(value, values))).into_list()
+  } else {
+    if values.is_empty() { fail :no_values }
+    List<ValueId>.filled_by(values.size, id => id)
+  }
+
+  declared = node.declared
+    else return numbered.Node { parent, allowed, existing: none, is_pinned: false }
+
+  existing = id_of(declared.value, values)
+  if declared.is_pinned {
+    if not allowed.has(existing) { fail :unacceptable_pin(node.name) }
+    allowed = [existing]
+  }
+
+  numbered.Node { parent, allowed, existing, is_pinned: declared.is_pinned }
+}
+
+fn id_of<V: Key>(value: V, values: Set<V>) -> ValueId {
+  values.position(value) else panic("values_in_play has every value that a node mentions")
+}
+
+// Keeping a value isn't a change, so `cost` is only asked about values that differ.
+fn cost_table<V>(values: [V], cost: fn(V, V) -> Int) -> List<List<Cost>> fails Problem {
+  List.filled_by(values.size, from => {
+    List<Cost>.filled_by(values.size, to => {
+      amount = if from == to { 0 } else { cost(values[from], values[to]) }
+      Cost.of(amount) else fail Problem.negative_cost(amount)
+    })
+  })
+}
