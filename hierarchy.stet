@@ -3,20 +3,17 @@
 
 import ./tree as numbered { Cost, NodeId, Tree, ValueId }
 
-pub data Declared<V> { value: V, is_pinned: Bool = false }
+// What a node declares today. A plan may remove a declaration unless it's pinned.
+pub type Existing<V> = nothing | declared(V) | pinned(V)
 
-// `accepts` is none for a node that may have any value, such as a group. `declared` is the
-// declaration that the node has today.
-pub data Node<V> { name: Text, parent: Text?, accepts: List<V>?, declared: Declared<V>? = none }
+// `accepts` is none for a node that may have any value, such as a group.
+pub data Node<V> { name: Text, parent: Text?, accepts: List<V>?, existing: Existing<V> }
 
-// Gives the node an existing declaration, which a plan may remove.
-pub fn Node.declaring(take self, take value: V) -> Node<V> {
-  Node { ..self, declared: Declared { value } }
-}
-
-// Gives the node an existing declaration, which has to stay.
-pub fn Node.pinned_to(take self, take value: V) -> Node<V> {
-  Node { ..self, declared: Declared { value, is_pinned: true } }
+pub fn Existing.value(self) -> read V? {
+  match self {
+    :nothing => none
+    :declared(value) | :pinned(value) => value
+  }
 }
 
 // Why there's no plan. A Text is the name of a node.
@@ -28,6 +25,7 @@ pub type Problem =
   | unacceptable_pin(Text)
   | no_values
   | negative_cost(Int)
+  | cost_too_large
 
 Problem is Shown {
   fn text(self) -> Text {
@@ -39,6 +37,7 @@ Problem is Shown {
       :unacceptable_pin(name) => "\"{name}\" is pinned to a value that it doesn't accept"
       :no_values => "no value is accepted or declared anywhere, so the top has none to declare"
       :negative_cost(cost) => "a change of value costs {cost}, which is less than 0"
+      :cost_too_large => "even the cheapest placement costs more than an Int can hold"
     }
   }
 }
@@ -113,7 +112,7 @@ fn values_in_play<V: Key + Copy>(nodes: [Node<V>], other_values: [V]) -> Set<V> 
   var values = Set<V>()
   for node in nodes {
     if node.accepts is some(accepted) { values.extend(accepted) }
-    if node.declared is some(declared) { values.add(declared.value) }
+    if node.existing.value() is some(value) { values.add(value) }
   }
 
   values.extend(other_values)
@@ -130,16 +129,14 @@ fn number_node<V: Key + Copy>(node: Node<V>, parent: NodeId?, values: Set<V>) ->
     List<ValueId>.filled_by(values.size, id => id)
   }
 
-  declared = node.declared
-    else return numbered.Node { parent, allowed, existing: none, is_pinned: false }
-
-  existing = id_of(declared.value, values)
-  if declared.is_pinned {
-    if not allowed.has(existing) { fail :unacceptable_pin(node.name) }
-    allowed = [existing]
+  existing = node.existing.value().map(value => id_of(value, values))
+  is_pinned = node.existing is :pinned(_)
+  if is_pinned {
+    allowed.retain(value => existing == value)
+    if allowed.is_empty() { fail :unacceptable_pin(node.name) }
   }
 
-  numbered.Node { parent, allowed, existing, is_pinned: declared.is_pinned }
+  numbered.Node { parent, allowed, existing, is_pinned }
 }
 
 fn id_of<V: Key>(value: V, values: Set<V>) -> ValueId {

@@ -1,5 +1,10 @@
-fn node(name: Str, take parent: Text?, take accepts: List<Int>? = none) -> Node<Int> {
-  Node { name, parent, accepts }
+fn node(
+  name: Str,
+  take parent: Text?,
+  take accepts: List<Int>? = none,
+  existing: Existing<Int> = :nothing,
+) -> Node<Int> {
+  Node { name, parent, accepts, existing }
 }
 
 fn read(nodes: [Node<Int>]) -> Numbering<Int> { number(nodes, (from, to) => 10 * from + to, []) }
@@ -13,8 +18,8 @@ test "children may be listed before their parents" {
 test "a group allows every value, a leaf those it accepts, and a pin its own" {
   numbering = read([
     node("top", none),
-    node("a", "top", [7, 8, 7]).declaring(9),
-    node("b", "top", [7, 8]).pinned_to(8),
+    node("a", "top", [7, 8, 7], :declared(9)),
+    node("b", "top", [7, 8], :pinned(8)),
   ])
 
   expect numbering.values == [7, 8, 9]
@@ -42,7 +47,7 @@ test "a cycle is reported by a node that's on it" {
 
 test "a hierarchy with no valid placement is refused" {
   expect read([node("a", none, [])]) fails :accepts_nothing("a")
-  expect read([node("a", none, [1]).pinned_to(2)]) fails :unacceptable_pin("a")
+  expect read([node("a", none, [1], :pinned(2))]) fails :unacceptable_pin("a")
   expect read([node("a", none)]) fails :no_values
 }
 

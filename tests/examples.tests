@@ -1,0 +1,106 @@
+import overrides { Declaration, Node, Plan, group, leaf, plan, plan_with_costs }
+
+fn written<V: Shown>(declarations: [Declaration<V>]) -> Text {
+  declarations.map(declaration => "{declaration.node}={declaration.value}").join(" ")
+}
+
+fn edits<V: Shown>(found: Plan<V>) -> Text {
+  "keep [{written(found.keep)}] remove [{written(found.remove)}] add [{written(found.add)}]"
+}
+
+// A leaf that carries its own copy of the only value that it accepts.
+fn device(name: Str, parent: Str, value: Str) -> Node<Text> {
+  leaf<Text>(name, parent, [value], :declared(value))
+}
+
+test "copies give way to a default, and the exception stays" {
+  found = plan<Text>([
+    group("all"),
+    device("a", "all", "utc"),
+    device("b", "all", "cet"),
+    device("c", "all", "utc"),
+  ])
+
+  expect edits(found) == "keep [b=cet] remove [a=utc c=utc] add [all=utc]"
+  expect found.cost == 1
+}
+
+test "a thousand copies become three declarations" {
+  zones = ["utc", "utc", "cet", "jst"]
+  var nodes: List<Node<Text>> = [group("all")]
+  for site in 0..4 { nodes.push(group("site{site}", "all")) }
+  for n in 0..1000 { nodes.push(device("device{n}", "site{n % 4}", zones[n % 4])) }
+
+  found = plan(nodes)
+  expect written(found.add) == "all=utc site2=cet site3=jst"
+  expect found.remove.size == 1000 and found.keep.is_empty()
+}
+
+test "a declaration that changes its value is removed and added" {
+  found = plan<Text>([group("all", existing: :declared("old")), leaf("a", "all", ["new"])])
+  expect edits(found) == "keep [] remove [all=old] add [all=new]"
+}
+
+test "a pin stays, though every leaf has to override it" {
+  found = plan<Text>([
+    group("all", existing: :pinned("old")),
+    group("lab", "all"),
+    device("a", "lab", "new"),
+    device("b", "lab", "new"),
+  ])
+
+  expect edits(found) == "keep [all=old] remove [a=new b=new] add [lab=new]"
+}
+
+test "a leaf changes to another acceptable value if that saves an override" {
+  found = plan<Int>([group("all"), leaf("a", "all", [1]), leaf("b", "all", [1, 2], :declared(2))])
+  expect edits(found) == "keep [] remove [b=2] add [all=1]"
+}
+
+test "a pinned node above the top stands for a built-in default" {
+  found = plan<Text>([
+    group("built-in", existing: :pinned("unset")),
+    group("all", "built-in"),
+    device("a", "all", "utc"),
+    device("b", "all", "cet"),
+  ])
+
+  expect edits(found) == "keep [built-in=unset a=utc b=cet] remove [] add []"
+}
+
+test "each top has a declaration of its own" {
+  found = plan<Int>([leaf("a", none, [1]), group("b"), leaf("c", "b", [1])])
+  expect edits(found) == "keep [] remove [] add [a=1 b=1]"
+  expect found.cost == 0
+}
+
+test "an empty hierarchy needs nothing" {
+  expect edits(plan(List<Node<Int>>())) == "keep [] remove [] add []"
+}
+
+test "a value that no node mentions is used only if it's offered" {
+  nodes: List<Node<Int>> = [group("all"), leaf("a", "all", [0]), leaf("b", "all", [4])]
+  expect plan_with_costs(nodes, (from, to) => (to - from).pow(2)).cost == 16
+
+  found = plan_with_costs(nodes, (from, to) => (to - from).pow(2), other_values: [1, 2, 3])
+  expect edits(found) == "keep [] remove [] add [all=2 a=0 b=4]"
+  expect found.cost == 8
+}
+
+test "the largest costs add up exactly, and only the total has to fit" {
+  most = Int.max_value()
+  var nodes: List<Node<Int>> = [group("all"), leaf("odd", "all", [2])]
+  for n in 0..5 { nodes.push(leaf("leaf{n}", "all", [1])) }
+  expect plan_with_costs(nodes, (_, _) => most).cost == most
+
+  nodes.push(leaf("odder", "all", [3]))
+  expect plan_with_costs(nodes, (_, _) => most) fails :cost_too_large
+}
+
+test "a chain that's too deep for recursion, listed from the bottom" {
+  depth = 100_000
+  var nodes: List<Node<Int>> = [leaf("0", "1", [7])]
+  for n in 1..depth { nodes.push(group("{n}", "{n + 1}")) }
+  nodes.push(group("{depth}"))
+  expect edits(plan(nodes)) == "keep [] remove [] add [{depth}=7]"
+}
