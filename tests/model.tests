@@ -1,0 +1,151 @@
+// Compares the package with a model that tries every way to place declarations on a small
+// hierarchy. The model is written from SPEC.md, and shares no code with the package.
+
+import overrides { Existing, Node, Plan, plan_with_costs }
+import random
+
+const value_count = 3
+
+// The nodes are named by their positions, and `parents` repeats their parents as positions.
+type World { nodes: List<Node<Int>>, parents: List<Int?>, costs: List<List<Int>> }
+
+// A valid placement, and what comes of it.
+type Outcome { declared: List<Int?>, values: List<Int>, cost: Int, disturbed: Int, added: Int }
+
+fn World.value_of(self, declared: [Int?], node: Int) -> Int? {
+  declared[node] else @value_of(declared, try @parents[node])
+}
+
+// Returns none if the placement isn't valid.
+fn World.judge(self, declared: [Int?]) -> Outcome? {
+  var outcome = Outcome { declared, values: [], cost: 0, disturbed: 0, added: 0 }
+  for at, node in @nodes {
+    value = try @value_of(declared, at)
+    if node.accepts is some(accepted) and not accepted.has(value) { return none }
+    outcome.values.push(value)
+
+    match node.existing {
+      :pinned(pin) => if declared[at] != pin { return none }
+      :declared(before) => if declared[at] != before { outcome.disturbed += 1 }
+      :nothing => {}
+    }
+
+    is_old = node.existing == :pinned(value) or node.existing == :declared(value)
+    if declared[at] is not none and not is_old { outcome.added += 1 }
+
+    parent = @parents[at] else continue
+    inherited = try @value_of(declared, parent)
+    if inherited != value {
+      outcome.cost += @costs[inherited][value]
+    } else if declared[at] is not none and node.existing is not :pinned(_) {
+      return none  // It only repeats what the node would inherit.
+    }
+  }
+
+  outcome
+}
+
+fn World.cheapest_outcomes(self) -> List<Outcome> {
+  var placements: List<List<Int?>> = [[]]
+  for _ in @nodes {
+    var longer = List<List<Int?>>()
+    for placement in placements {
+      longer.push(placement + [none])
+      for value in 0..value_count { longer.push(placement + [some(value)]) }
+    }
+
+    placements = longer
+  }
+
+  outcomes = placements.filter_map(placement => @judge(placement))
+  lowest = outcomes.map(outcome => outcome.cost).min()
+  outcomes.filter(outcome => lowest == outcome.cost)
+}
+
+// Carries out a plan as its user would, and checks that each edit makes sense when it's reached.
+fn World.apply(self, found: Plan<Int>) -> List<Int?> {
+  var declared: List<Int?> = @nodes.map(node => match node.existing {
+    :nothing => none
+    :declared(value) | :pinned(value) => some(value)
+  })
+
+  for removal in found.remove {
+    expect declared[position(removal.node)] == removal.value
+    declared[position(removal.node)] = none
+  }
+
+  var left = List<overrides.Declaration<Int>>()
+  for at, slot in declared {
+    if slot is some(value) { left.push(overrides.Declaration { node: "{at}", value }) }
+  }
+
+  expect found.keep == left
+  for addition in found.add {
+    expect declared[position(addition.node)] is none
+    declared[position(addition.node)] = addition.value
+  }
+
+  declared
+}
+
+fn position(name: Str) -> Int {
+  name.to_int() else panic("nodes are named by their positions")
+}
+
+// Costs are small, so that ties are common. They needn't be symmetric, and may be 0.
+fn random_world(edit rng: random.Rng) -> World {
+  size = 1 + rng.below(6)
+  var order = List.filled_by(size, at => at), parents = List<Int?>.filled(size, none)
+  rng.shuffle(edit order)
+  for rank in 1..size {
+    if rng.below(10) > 0 { parents[order[rank]] = order[rng.below(rank)] }
+  }
+
+  var nodes = List<Node<Int>>()
+  for at, parent in parents {
+    is_leaf = rng.below(10) < if parents.has(at) { 1 } else { 9 }
+    accepts = if is_leaf { some(random_values(edit rng)) } else { none }
+    existing = random_existing(edit rng)
+    nodes.push(Node { name: "{at}", parent: parent.map(above => "{above}"), accepts, existing })
+  }
+
+  is_uniform = rng.below(3) == 0
+  costs = List.filled_by(value_count, _ => {
+    List.filled_by(value_count, _ => if is_uniform { 1 } else { rng.below(4) })
+  })
+
+  World { nodes, parents, costs }
+}
+
+fn random_values(edit rng: random.Rng) -> List<Int> {
+  count = if rng.below(50) == 0 { 0 } else { 1 + rng.below(2) }
+  List.filled_by(count, _ => rng.below(value_count))
+}
+
+fn random_existing(edit rng: random.Rng) -> Existing<Int> {
+  match rng.below(10) {
+    0 => :pinned(rng.below(value_count))
+    1..=5 => :declared(rng.below(value_count))
+    else => :nothing
+  }
+}
+
+fn compare_with_model(world: World) {
+  cheapest = world.cheapest_outcomes()
+  all_values = List.filled_by(value_count, value => value)
+  found = plan_with_costs(world.nodes, (from, to) => world.costs[from][to], all_values) catch e {
+    expect cheapest.is_empty()
+    expect e is :accepts_nothing(_) | :unacceptable_pin(_)
+    return
+  }
+
+  chosen = world.judge(world.apply(found)) else panic("the plan isn't valid")
+  expect found.cost == chosen.cost and chosen.cost == cheapest[0].cost
+  expect found.remove.size == chosen.disturbed and found.add.size == chosen.added
+  expect cheapest.all(other => (chosen.disturbed, chosen.added) <= (other.disturbed, other.added))
+}
+
+test "a plan is the best of all placements" (seed: u64) {
+  var rng = random.new(seed)
+  for _ in 0..10 { compare_with_model(random_world(edit rng)) }
+}
