@@ -5,6 +5,8 @@ pub module
 
 import ./hierarchy
 import ./sankoff
+import ./ties
+import ./tree as numbered { ValueId }
 
 pub type Node<V> = hierarchy.Node<V>
 pub type Existing<V> = hierarchy.Existing<V>
@@ -19,6 +21,22 @@ pub data Plan<V> {
   keep: List<Declaration<V>> = [],
   remove: List<Declaration<V>> = [],
   add: List<Declaration<V>> = [],
+  choices: List<Choice<V>> = [],
+}
+
+// What the plan does at one node, and all else that an equally cheap placement does there.
+pub data Choice<V> { node: Text, value: V, is_declared: Bool, alternatives: List<Alternative<V>> }
+
+// Taking an alternative may need changes at other nodes, and may rule out their alternatives.
+// `extra_removals` is the fewest existing declarations that it disturbs beyond the plan's number.
+pub data Alternative<V> { value: V, is_declared: Bool, extra_removals: Size }
+
+// Every cheapest placement gives the node this value, in this way.
+pub fn Choice.is_forced(self) -> Bool { @alternatives.is_empty() }
+
+// Every cheapest placement gives the node this value, whether it's declared here or inherited.
+pub fn Choice.is_value_forced<V: Equal>(self) -> Bool {
+  @alternatives.all(other => other.value == @value)
 }
 
 // A node that may have any value. One with no parent is at the top.
@@ -54,12 +72,22 @@ pub fn plan_with_costs<V: Key + Copy + Owned>(
   other_values: [V] = [],
 ) -> Plan<V> fails Problem {
   hierarchy.Numbering { tree, ids, values } = hierarchy.number(nodes, cost, other_values)
-  placement = sankoff.best_placement(tree, sankoff.score_subtrees(tree))
+  below = sankoff.score_subtrees(tree)
+  placement = sankoff.best_placement(tree, below)
+  tied = ties.find_ties(tree, below)
 
   var found = Plan<V> { cost: Int.of(placement.score.cost) else fail :cost_too_large }
   for position, node in nodes {
     id = ids[position]
-    found.add_edits(node, placement.declared[id].map(value => values[value]))
+    value = placement.values[id]
+    is_declared = placement.declared[id] is not none
+    found.add_edits(node, placement.declared[id].map(declared => values[declared]))
+    found.choices.push(Choice {
+      node: node.name,
+      value: values[value],
+      is_declared,
+      alternatives: alternatives_to(value, is_declared, tree.nodes[id].allowed, tied[id], values),
+    })
   }
 
   found
@@ -74,4 +102,24 @@ fn Plan.add_edits<V: Key + Copy + Owned>(edit self, node: Node<V>, wanted: V?) {
   }
 
   if wanted is some(value) { @add.push(Declaration { node: node.name, value }) }
+}
+
+// Lists all of a node's ties but the one that was chosen.
+fn alternatives_to<V: Copy + Owned>(
+  chosen: ValueId,
+  chosen_is_declared: Bool,
+  allowed: [ValueId],
+  row: [ties.Ways],
+  values: [V],
+) -> List<Alternative<V>> {
+  var found = List<Alternative<V>>()
+  for slot, value in allowed {
+    for is_declared in [false, true] {
+      extra_removals = row[slot].extra(is_declared) else continue
+      if value == chosen and is_declared == chosen_is_declared { continue }
+      found.push(Alternative { value: values[value], is_declared, extra_removals })
+    }
+  }
+
+  found
 }

@@ -1,4 +1,4 @@
-import overrides { Declaration, Node, Plan, group, leaf, plan, plan_with_costs }
+import overrides { Alternative, Declaration, Node, Plan, group, leaf, plan, plan_with_costs }
 
 fn written<V: Shown>(declarations: [Declaration<V>]) -> Text {
   declarations.map(declaration => "{declaration.node}={declaration.value}").join(" ")
@@ -103,4 +103,22 @@ test "a chain that's too deep for recursion, listed from the bottom" {
   for n in 1..depth { nodes.push(group("{n}", "{n + 1}")) }
   nodes.push(group("{depth}"))
   expect edits(plan(nodes)) == "keep [] remove [] add [{depth}=7]"
+}
+
+test "a clear majority forces every choice" {
+  found =
+    plan<Int>([group("all"), leaf("a", "all", [1]), leaf("b", "all", [1]), leaf("c", "all", [2])])
+  expect found.choices.all(choice => choice.is_forced())
+}
+
+test "an even split could go either way, though each leaf's value is forced" {
+  found = plan<Int>([group("all"), leaf("a", "all", [1], :declared(1)), leaf("b", "all", [2])])
+  expect edits(found) == "keep [a=1] remove [] add [all=2]"
+  expect found.choices.map(choice => choice.alternatives) == [
+    [Alternative { value: 1, is_declared: true, extra_removals: 1 }],
+    [Alternative { value: 1, is_declared: false, extra_removals: 1 }],
+    [Alternative { value: 2, is_declared: true, extra_removals: 1 }],
+  ]
+
+  expect found.choices.map(choice => choice.is_value_forced()) == [false, true, true]
 }

@@ -12,6 +12,10 @@ type World { nodes: List<Node<Int>>, parents: List<Int?>, costs: List<List<Int>>
 // A valid placement, and what comes of it.
 type Outcome { declared: List<Int?>, values: List<Int>, cost: Int, disturbed: Int, added: Int }
 
+fn Outcome.choice_at(self, node: Int) -> (Int, Bool) {
+  (@values[node], @declared[node] is not none)
+}
+
 fn World.value_of(self, declared: [Int?], node: Int) -> Int? {
   declared[node] else @value_of(declared, try @parents[node])
 }
@@ -143,9 +147,30 @@ fn compare_with_model(world: World) {
   expect found.cost == chosen.cost and chosen.cost == cheapest[0].cost
   expect found.remove.size == chosen.disturbed and found.add.size == chosen.added
   expect cheapest.all(other => (chosen.disturbed, chosen.added) <= (other.disturbed, other.added))
+
+  expect found.choices.size == world.nodes.size
+  for at, choice in found.choices {
+    expect choice.node == "{at}" and (choice.value, choice.is_declared) == chosen.choice_at(at)
+
+    var expected = Map<(Int, Bool), Int>()
+    for other in cheapest {
+      if other.choice_at(at) == chosen.choice_at(at) { continue }
+      extra = other.disturbed - chosen.disturbed
+      edit fewest = expected.get_or_insert(other.choice_at(at), extra)
+      fewest = min(fewest, extra)
+    }
+
+    listed = Map.of(choice.alternatives, other => {
+      ((other.value, other.is_declared), Int(other.extra_removals))
+    })
+
+    expect listed == expected and choice.alternatives.size == expected.size
+    expect choice.is_forced() == expected.is_empty()
+    expect choice.is_value_forced() == cheapest.all(other => other.values[at] == choice.value)
+  }
 }
 
-test "a plan is the best of all placements" (seed: u64) {
+test "a plan is the best of all placements, and lists exactly the ties" (seed: u64) {
   var rng = random.new(seed)
   for _ in 0..10 { compare_with_model(random_world(edit rng)) }
 }
