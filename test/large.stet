@@ -1,0 +1,53 @@
+// Plans hierarchies that are far larger than the model can check, and whose answers are known.
+
+import overrides { Node, group, leaf }
+
+// Each site's devices all carry a copy of the same value, and the sites take the values in turn.
+fn fleet(devices: Size, sites: Size, values: Size) -> List<Node<Int>> {
+  var nodes: List<Node<Int>> = [group("all")]
+  for site in 0..sites { nodes.push(group("site{site}", "all")) }
+  for n in 0..devices {
+    value = n % sites % values
+    nodes.push(leaf("device{n}", "site{n % sites}", [value], :declared(value)))
+  }
+
+  nodes
+}
+
+// No two devices agree, so nearly every choice is a tie.
+fn all_different(devices: Size, sites: Size) -> List<Node<Int>> {
+  var nodes: List<Node<Int>> = [group("all")]
+  for site in 0..sites { nodes.push(group("site{site}", "all")) }
+  for n in 0..devices {
+    nodes.push(leaf("device{n}", "site{n % sites}", [n], :declared(n)))
+  }
+
+  nodes
+}
+
+// Groups in a chain, each with one leaf. The lower half of the leaves want another value.
+fn chain(depth: Size) -> List<Node<Int>> {
+  var nodes: List<Node<Int>> = [group("0")]
+  for n in 0..depth {
+    nodes.push(group("{n + 1}", "{n}"))
+    nodes.push(leaf("leaf{n}", "{n + 1}", [2 * n / depth]))
+  }
+
+  nodes
+}
+
+fn run(title: Str, nodes: [Node<Int>], cost: Int, removals: Size) {
+  start = Clock.monotonic()
+  found = overrides.plan(nodes)
+  Console.print("{title}: {Clock.monotonic() - start}")
+  if found.cost != cost or found.remove.size != removals {
+    panic("{title}: cost {found.cost}, with {found.remove.size} removals")
+  }
+}
+
+fn main() {
+  run("1,000 devices, 20 sites, 5 values", fleet(1000, 20, 5), 16, 1000)
+  run("1,000,000 devices, 1,000 sites, 20 values", fleet(1_000_000, 1000, 20), 950, 1_000_000)
+  run("1,000 devices, 20 sites, 1,000 values", all_different(1000, 20), 999, 1)
+  run("500,000 groups deep, 2 values", chain(500_000), 1, 0)
+}
