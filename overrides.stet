@@ -76,7 +76,8 @@ pub fn plan_with_costs<V: Key + Copy + Owned>(
   placement = sankoff.best_placement(tree, below)
   tied = ties.find_ties(tree, below)
 
-  var found = Plan<V> { cost: Int.of(placement.score.cost) else fail :cost_too_large }
+  score = sankoff.score_values(tree, placement.values)
+  var found = Plan<V> { cost: Int.of(score.cost) else fail :cost_too_large }
   for position, node in nodes {
     id = ids[position]
     value = placement.values[id]

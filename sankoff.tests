@@ -4,9 +4,12 @@ fn node(parent: NodeId?, take allowed: List<ValueId>, existing: ValueId? = none)
   Node { parent, allowed, existing, is_pinned: false }
 }
 
-fn place(take nodes: List<Node>, take costs: List<List<Cost>> = [[0, 1], [1, 0]]) -> Placement {
+type Placed { declared: List<ValueId?>, values: List<ValueId>, score: Score }
+
+fn place(take nodes: List<Node>, take costs: List<List<Cost>> = [[0, 1], [1, 0]]) -> Placed {
   tree = Tree { nodes, costs }
-  best_placement(tree, score_subtrees(tree))
+  Placement { declared, values } = best_placement(tree, score_subtrees(tree))
+  Placed { declared, values, score: score_values(tree, values) }
 }
 
 test "the top takes the value that most leaves want" {

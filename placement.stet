@@ -1,0 +1,50 @@
+// What a placement is, when it's valid and what it's judged by, in the words of SPEC.md. The claims
+// are stated in these terms, which call nothing that the search does.
+
+import ./tree { NodeId, Tree, ValueId }
+
+// What each node declares, and the value that it ends up with.
+pub data Placement { declared: List<ValueId?>, values: List<ValueId> }
+
+// The value of the node's parent, or none at the top.
+pub spec fn inherited_at(tree: Tree, values: [ValueId], id: Int) -> ValueId? {
+  node = try tree.nodes.get(id)
+  values.get(try node.parent)
+}
+
+// Each node's value is the one that it declares or else inherits, and is one that it allows. Each
+// pin is in place.
+pub spec fn is_valid(tree: Tree, placement: Placement) -> Bool {
+  placement.declared.size == tree.nodes.size
+    and placement.values.size == tree.nodes.size
+    and every id, node in tree.nodes {
+      (placement.declared[id] else inherited_at(tree, placement.values, id)) == placement.values[id]
+        and node.allowed.has(placement.values[id])
+        and if node.is_pinned { placement.declared[id] == node.existing }
+    }
+}
+
+// Only a pin declares the value that its node would inherit anyway.
+pub spec fn has_no_repeats(tree: Tree, placement: Placement) -> Bool {
+  every id, declared in placement.declared {
+    if declared is not none and declared == inherited_at(tree, placement.values, id) {
+      tree.nodes.get(id) is some(node) and node.is_pinned
+    }
+  }
+}
+
+// The cost of going from a parent's value to its child's.
+pub spec fn change_cost(tree: Tree, from: ValueId?, to: ValueId?) -> Int {
+  if from is some(above) and to is some(value) and above != value {
+    row = tree.costs.get(above) else return 0
+    row.get(value) else 0
+  } else {
+    0
+  }
+}
+
+pub spec fn total_cost(tree: Tree, values: [ValueId]) -> Int {
+  range_list(0, tree.nodes.size).sum(id => {
+    change_cost(tree, inherited_at(tree, values, id), values.get(id))
+  })
+}
