@@ -48,3 +48,25 @@ pub spec fn total_cost(tree: Tree, values: [ValueId]) -> Int {
     change_cost(tree, inherited_at(tree, values, id), values.get(id))
   })
 }
+
+// The number of existing declarations that are removed or changed.
+pub spec fn removals(tree: Tree, placement: Placement) -> Int {
+  range_list(0, tree.nodes.size)
+    .count(id => is_lost(existing_at(tree, id), declared_at(placement, id)))
+}
+
+// The number of declarations that are new or changed.
+pub spec fn additions(tree: Tree, placement: Placement) -> Int {
+  range_list(0, tree.nodes.size)
+    .count(id => is_lost(declared_at(placement, id), existing_at(tree, id)))
+}
+
+pub spec fn is_lost(before: ValueId?, after: ValueId?) -> Bool {
+  before is not none and after != before
+}
+
+pub spec fn existing_at(tree: Tree, id: Int) -> ValueId? { (try tree.nodes.get(id)).existing }
+
+pub spec fn declared_at(placement: Placement, id: Int) -> ValueId? {
+  try placement.declared.get(id)
+}
