@@ -210,3 +210,11 @@ pub proof fn score_is_optimum_plus_losses(tree: Tree, placement: Placement) {
   paid_cost(tree, placement.values, tree.nodes.size)
   if has_no_repeats(tree, placement) { paid_edits(tree, placement, tree.nodes.size) }
 }
+
+pub proof fn nothing_is_lost(tree: Tree, values: [ValueId], count: Int) {
+  require 0 <= count, every id in 0..count { loss(tree, values, id) == Total {} }
+  claim lost(tree, values, count) == Total {}
+  decreases count
+
+  if count > 0 { nothing_is_lost(tree, values, count - 1) }
+}

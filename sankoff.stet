@@ -1,7 +1,8 @@
 // Sankoff's method. One pass up the tree works out the best that each subtree can do for each value
 // of its top, and one pass down picks the values.
 
-import ./placement { Placement, has_no_repeats, inherited_at, is_valid, total_cost }
+import ./optimum { Total, exact }
+import ./placement { Placement, has_no_repeats, is_valid, total_cost }
 import ./tree { NodeId, Score, Tree, ValueId }
 
 // `below[id][slot]` is the best score of everything under a node, given that the node has the value
@@ -11,11 +12,38 @@ pub type Below = List<List<Score>>
 // A node's value, and the score of that node together with everything under it.
 pub data Pick { value: ValueId, score: Score }
 
+// The row counts the node's children that are numbered `from` or later.
+pub spec fn is_row(tree: Tree, id: Int, row: [Score], from: Int) -> Bool {
+  tree.nodes.get(id) is some(node) and row.size == node.allowed.size and every slot, score in row {
+    exact(score) == optimum.children(tree, id, node.allowed[slot], from)
+  }
+}
+
+pub spec fn is_scored(tree: Tree, below: Below) -> Bool {
+  below.size == tree.nodes.size and every id, row in below { is_row(tree, id, row, id + 1) }
+}
+
 pub fn score_subtrees(tree: Tree) -> Below {
+  claim is_scored(tree, result)
+
   var below = tree.nodes.map(node => List.filled(node.allowed.size, Score {}))
   for id in reverse 0..tree.nodes.size {
+    invariant below.size == tree.nodes.size
+    invariant every at, row in below { is_row(tree, at, row, max(id, at + 1)) }
+
     parent = tree.nodes[id].parent else continue
     for slot, inherited in tree.nodes[parent].allowed {
+      invariant below.size == tree.nodes.size
+      invariant every at, row in below {
+        at == parent or is_row(tree, at, row, max(id + 1, at + 1))
+      }
+
+      invariant below[parent].size == tree.nodes[parent].allowed.size
+      invariant every at, value in tree.nodes[parent].allowed {
+        exact(below[parent][at])
+          == optimum.children(tree, parent, value, if at < slot { id } else { id + 1 })
+      }
+
       best = best_pick(tree, id, below[id], inherited)
       below[parent][slot] = below[parent][slot].plus(best.score)
     }
@@ -27,7 +55,10 @@ pub fn score_subtrees(tree: Tree) -> Below {
 // Returns the best value for a node whose parent has `inherited`, and the earliest if several tie.
 // `row` is the node's row of Below.
 pub fn best_pick(tree: Tree, id: NodeId, row: [Score], inherited: ValueId?) -> Pick {
+  proved require is_row(tree, id, row, id + 1)
   claim tree.nodes[id].allowed.has(result.value)
+  claim exact(result.score) == optimum.best(tree, id, inherited)
+  claim exact(result.score) == optimum.subtree(tree, id, inherited, result.value)
 
   allowed = tree.nodes[id].allowed
   var best = Pick {
@@ -36,6 +67,9 @@ pub fn best_pick(tree: Tree, id: NodeId, row: [Score], inherited: ValueId?) -> P
   }
 
   for slot in 1..allowed.size {
+    invariant exact(best.score) == optimum.best_among(tree, id, inherited, slot)
+    invariant exact(best.score) == optimum.subtree(tree, id, inherited, best.value)
+
     score = tree.score_at(id, inherited, allowed[slot]).plus(row[slot])
     if score.beats(best.score) { best = Pick { value: allowed[slot], score } }
   }
@@ -44,10 +78,14 @@ pub fn best_pick(tree: Tree, id: NodeId, row: [Score], inherited: ValueId?) -> P
 }
 
 pub fn best_placement(tree: Tree, below: Below) -> Placement {
+  proved require is_scored(tree, below)
   claim is_valid(tree, result) and has_no_repeats(tree, result)
+  claim every id in 0..tree.nodes.size { optimum.loss(tree, result.values, id) == Total {} }
 
   var declared = List<ValueId?>(), values = List<ValueId>()
   for id, node in tree.nodes {
+    invariant every at in 0..id { optimum.loss(tree, values, at) == Total {} }
+
     inherited = node.parent.map(parent => values[parent])
     value = best_pick(tree, id, below[id], inherited).value
     declared.push(if node.declares(inherited, value) { value } else { none })

@@ -13,6 +13,8 @@ pub data Ways { inherited: Size? = none, declared: Size? = none }
 pub type Ties = List<List<Ways>>
 
 pub fn find_ties(tree: Tree, below: Below) -> Ties {
+  proved require sankoff.is_scored(tree, below)
+
   var ties: Ties = []
   for id, node in tree.nodes {
     var row = List.filled(node.allowed.size, Ways {})
@@ -41,6 +43,8 @@ fn mark_cheapest(
   extra_above: Size,
   edit row: [Ways],
 ) {
+  proved require sankoff.is_row(tree, id, scores, id + 1)
+
   node = tree.nodes[id]
   best = sankoff.best_pick(tree, id, scores, inherited).score
   for slot, value in node.allowed {

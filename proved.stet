@@ -1,0 +1,30 @@
+// The package's laws, for every tree and every rival placement. This file is only here for its
+// proofs, and the package's users can't import it.
+
+import ./optimum
+import ./placement { Placement, additions, has_no_repeats, is_valid, removals, total_cost }
+import ./sankoff
+import ./tree { Tree }
+
+pub fn no_rival_is_better(tree: Tree, rival: Placement) -> Placement {
+  proved require is_valid(tree, rival)
+  spec is_as_cheap = total_cost(tree, rival.values) == total_cost(tree, result.values)
+
+  claim total_cost(tree, result.values) <= total_cost(tree, rival.values)
+  claim if is_as_cheap and has_no_repeats(tree, rival) {
+    removals(tree, result) <= removals(tree, rival)
+  }
+
+  claim if is_as_cheap
+      and has_no_repeats(tree, rival)
+      and removals(tree, result) == removals(tree, rival) {
+    additions(tree, result) <= additions(tree, rival)
+  }
+
+  chosen = sankoff.best_placement(tree, sankoff.score_subtrees(tree))
+  proof optimum.nothing_is_lost(tree, chosen.values, tree.nodes.size)
+  proof optimum.score_is_optimum_plus_losses(tree, chosen)
+  proof optimum.score_is_optimum_plus_losses(tree, rival)
+  proof optimum.losses_only_grow(tree, rival, 0, tree.nodes.size)
+  chosen
+}
