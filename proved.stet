@@ -4,7 +4,8 @@
 import ./optimum
 import ./placement { Placement, additions, has_no_repeats, is_valid, removals, total_cost }
 import ./sankoff
-import ./tree { Tree }
+import ./ties { Ties }
+import ./tree { NodeId, Tree }
 
 pub fn no_rival_is_better(tree: Tree, rival: Placement) -> Placement {
   proved require is_valid(tree, rival)
@@ -27,4 +28,27 @@ pub fn no_rival_is_better(tree: Tree, rival: Placement) -> Placement {
   proof optimum.score_is_optimum_plus_losses(tree, rival)
   proof optimum.losses_only_grow(tree, rival, 0, tree.nodes.size)
   chosen
+}
+
+// Whatever an equally cheap placement does at a node is among the ties. So if they have only the
+// chosen entry there, the choice really is forced.
+pub fn no_tie_is_missed(tree: Tree, rival: Placement, id: NodeId) -> (Placement, Ties) {
+  proved require is_valid(tree, rival), id < tree.nodes.size
+  claim if total_cost(tree, rival.values) == total_cost(tree, result.0.values) {
+    ties.is_listed(tree, result.1, rival, id)
+  }
+
+  below = sankoff.score_subtrees(tree)
+  chosen = sankoff.best_placement(tree, below)
+  tied = ties.find_ties(tree, below)
+  proof optimum.nothing_is_lost(tree, chosen.values, tree.nodes.size)
+  proof optimum.score_is_optimum_plus_losses(tree, chosen)
+  proof optimum.score_is_optimum_plus_losses(tree, rival)
+  prove if total_cost(tree, rival.values) == total_cost(tree, chosen.values) {
+    ties.is_listed(tree, tied, rival, id)
+  } by {
+    ties.lossless_is_listed(tree, tied, rival, id)
+  }
+
+  (chosen, tied)
 }

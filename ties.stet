@@ -2,6 +2,10 @@
 // be exponentially many. A placement is cheapest exactly when each node's value is a cheapest one
 // given its parent's, so one more pass down the tree finds them.
 
+part proofs/ties
+
+import ./optimum
+import ./placement { Placement, inherited_at, is_valid }
 import ./sankoff { Below }
 import ./tree { NodeId, Score, Tree, ValueId }
 
@@ -12,14 +16,54 @@ pub data Ways { inherited: Size? = none, declared: Size? = none }
 // `ties[id][slot]` is about the node's value `allowed[slot]`.
 pub type Ties = List<List<Ways>>
 
+// The ties include what the placement does at this node.
+pub spec fn is_listed(tree: Tree, ties: Ties, placement: Placement, id: Int) -> Bool {
+  node = tree.nodes.get(id) else return false
+  row = ties.get(id) else return false
+  value = placement.values.get(id) else return false
+  is_declared = node.is_pinned or inherited_at(tree, placement.values, id) != value
+  every slot, allowed in node.allowed {
+    if allowed == value { row.get(slot) is some(ways) and ways.has(is_declared) }
+  }
+}
+
+pub spec fn Ways.has(self, is_declared: Bool) -> Bool {
+  if is_declared { @declared is not none } else { @inherited is not none }
+}
+
+// The node's row is marked for each value that its parent's row has.
+pub spec fn follows_parent(tree: Tree, ties: Ties, id: Int) -> Bool {
+  node = tree.nodes.get(id) else return false
+  row = ties.get(id) else return false
+  parent = node.parent else return is_marked(tree, id, row, none, row.size)
+  above = ties.get(parent) else return false
+  every slot, ways in above {
+    if ways.has(true) or ways.has(false) {
+      is_marked(tree, id, row, tree.nodes[parent].allowed.get(slot), row.size)
+    }
+  }
+}
+
 pub fn find_ties(tree: Tree, below: Below) -> Ties {
   proved require sankoff.is_scored(tree, below)
+  claim every id in 0..tree.nodes.size { follows_parent(tree, result, id) }
 
   var ties: Ties = []
   for id, node in tree.nodes {
+    invariant ties.size == id
+    invariant every at, row in ties { row.size == tree.nodes[at].allowed.size }
+    invariant every at in 0..id { follows_parent(tree, ties, at) }
+
     var row = List.filled(node.allowed.size, Ways {})
     if node.parent is some(parent) {
       for slot, inherited in tree.nodes[parent].allowed {
+        invariant row.size == node.allowed.size
+        invariant every at in 0..slot {
+          if ties[parent][at].has(true) or ties[parent][at].has(false) {
+            is_marked(tree, id, row, tree.nodes[parent].allowed[at], row.size)
+          }
+        }
+
         extra = ties[parent][slot].fewest_extra() else continue
         mark_cheapest(tree, id, below[id], inherited, extra, edit row)
       }
@@ -43,11 +87,15 @@ fn mark_cheapest(
   extra_above: Size,
   edit row: [Ways],
 ) {
-  proved require sankoff.is_row(tree, id, scores, id + 1)
+  proved require sankoff.is_row(tree, id, scores, id + 1), row.size == scores.size
+  claim is_marked(tree, id, row, inherited, row.size)
+  claim keeps_marks(old row, row)
 
   node = tree.nodes[id]
   best = sankoff.best_pick(tree, id, scores, inherited).score
   for slot, value in node.allowed {
+    invariant is_marked(tree, id, row, inherited, slot) and keeps_marks(old row, row)
+
     score = tree.score_at(id, inherited, value).plus(scores[slot])
     if score.cost == best.cost {
       row[slot].mark(node.declares(inherited, value), extra_above + score.removed - best.removed)
