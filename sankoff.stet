@@ -28,17 +28,10 @@ pub fn score_subtrees(tree: Tree) -> Below {
 
   var below = tree.nodes.map(node => List.filled(node.allowed.size, Score {}))
   for id in reverse 0..tree.nodes.size {
-    invariant below.size == tree.nodes.size
     invariant every at, row in below { is_row(tree, at, row, max(id, at + 1)) }
 
     parent = tree.nodes[id].parent else continue
     for slot, inherited in tree.nodes[parent].allowed {
-      invariant below.size == tree.nodes.size
-      invariant every at, row in below {
-        at == parent or is_row(tree, at, row, max(id + 1, at + 1))
-      }
-
-      invariant below[parent].size == tree.nodes[parent].allowed.size
       invariant every at, value in tree.nodes[parent].allowed {
         exact(below[parent][at])
           == optimum.children(tree, parent, value, if at < slot { id } else { id + 1 })
@@ -68,7 +61,6 @@ pub fn best_pick(tree: Tree, id: NodeId, row: [Score], inherited: ValueId?) -> P
 
   for slot in 1..allowed.size {
     invariant exact(best.score) == optimum.best_among(tree, id, inherited, slot)
-    invariant exact(best.score) == optimum.subtree(tree, id, inherited, best.value)
 
     score = tree.score_at(id, inherited, allowed[slot]).plus(row[slot])
     if score.beats(best.score) { best = Pick { value: allowed[slot], score } }
@@ -84,8 +76,6 @@ pub fn best_placement(tree: Tree, below: Below) -> Placement {
 
   var declared = List<ValueId?>(), values = List<ValueId>()
   for id, node in tree.nodes {
-    invariant every at in 0..id { optimum.loss(tree, values, at) == Total {} }
-
     inherited = node.parent.map(parent => values[parent])
     value = best_pick(tree, id, below[id], inherited).value
     declared.push(if node.declares(inherited, value) { value } else { none })

@@ -50,14 +50,11 @@ pub fn find_ties(tree: Tree, below: Below) -> Ties {
 
   var ties: Ties = []
   for id, node in tree.nodes {
-    invariant ties.size == id
     invariant every at, row in ties { row.size == tree.nodes[at].allowed.size }
-    invariant every at in 0..id { follows_parent(tree, ties, at) }
 
     var row = List.filled(node.allowed.size, Ways {})
     if node.parent is some(parent) {
       for slot, inherited in tree.nodes[parent].allowed {
-        invariant row.size == node.allowed.size
         invariant every at in 0..slot {
           if ties[parent][at].has(true) or ties[parent][at].has(false) {
             is_marked(tree, id, row, tree.nodes[parent].allowed[at], row.size)

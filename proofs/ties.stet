@@ -33,12 +33,5 @@ pub proof fn lossless_is_listed(tree: Tree, ties: Ties, placement: Placement, id
   optimum.losses_only_grow(tree, placement, 0, id)
   optimum.losses_only_grow(tree, placement, id + 1, tree.nodes.size)
   optimum.no_loss_is_negative(tree, placement, id)
-  prove optimum.loss(tree, placement.values, id).cost == 0
-  prove follows_parent(tree, ties, id)
-  if tree.nodes[id].parent is some(parent) {
-    lossless_is_listed(tree, ties, placement, parent)
-    if tree.nodes[parent].allowed.find(placement.values[parent]) is some(slot) {
-      prove ties[parent][slot].has(true) or ties[parent][slot].has(false)
-    }
-  }
+  if tree.nodes[id].parent is some(parent) { lossless_is_listed(tree, ties, placement, parent) }
 }
