@@ -12,10 +12,10 @@
 4. No equally cheap placement disturbs fewer existing declarations.
 5. A choice that's called forced is the same in every cheapest placement, and every alternative that's listed is part of one.
 6. Every existing declaration is either kept or removed, and nothing else is.
-7. A hierarchy that has a valid placement gets a plan, if its cost fits in an Int. Any other is refused with the reason.
+7. A hierarchy that has a valid placement gets a plan, as long as no cost is negative and the total fits in an Int. Any other is refused with the reason.
 
 ## Other rules
 - A declaration whose value changes counts as one disturbed, as does one that's removed. An addition disturbs nothing.
 - If cost and disturbance both tie, the placement with the fewest additions wins. Past that, a group takes the value that the list of nodes mentions first, and a leaf the one that it lists first.
-- A group with no leaves under it needs no value of its own, so its declaration is treated like any other that no leaf needs.
+- A group with no leaves under it may have any value, so its declaration is removed if that saves anything.
 - A node made by `leaf` may have children. It still has to get a value that it accepts.

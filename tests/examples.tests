@@ -122,3 +122,12 @@ test "an even split could go either way, though each leaf's value is forced" {
 
   expect found.choices.map(choice => choice.is_value_forced()) == [false, true, true]
 }
+
+test "when all else ties, the value that's mentioned first wins" {
+  (first, second) = each((1, 2), (2, 1))
+  found = plan<Int>([group("all"), leaf("a", "all", [first]), leaf("b", "all", [second])])
+  expect written(found.add) == "all={first} b={second}"
+
+  alone = plan<Int>([leaf("a", none, [second]), leaf("b", none, [first, second])])
+  expect written(alone.add) == "a={second} b={first}"
+}
