@@ -67,11 +67,13 @@ The search works on a copy of the hierarchy that has numbers in place of names a
 - The placement has no repeats. No equally cheap one without repeats disturbs fewer existing declarations, or disturbs as few and adds fewer.
 - Whatever an equally cheap placement without repeats does at a node is among the ties that the search finds there.
 
-placement.stet defines those terms, and the claims are in sankoff.stet and proved.stet.
+`plan` is also proved to come to an end, even if the parents form a cycle. That proof is checked for Int values.
+
+placement.stet defines those terms, and the claims about the search are in sankoff.stet and proved.stet.
 
 ## What's only tested
 - Checking and numbering your hierarchy, and turning the search's answer into a `Plan`, with its three lists and its choices.
 - That every alternative that's listed is real, and that its `extra_removals` is right.
-- That a call ends without a panic. Indexes and sums that aren't proved safe are checked at run time.
+- That a call never panics. Indexes and sums that aren't proved safe are checked at run time.
 
 tests/model.tests compares whole plans with a model that tries every placement on random hierarchies of up to six nodes. The refusals have examples of their own, and test/large.stet checks known answers on a million nodes.

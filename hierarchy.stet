@@ -85,6 +85,8 @@ type Visit = not_yet | on_path | placed
 // Orders the positions so that each parent comes before its children. From each node it climbs to
 // one that's already placed, and then places the path that it climbed, from the top down.
 fn parents_first<V>(nodes: [Node<V>], parents: [Size?]) -> List<Size> fails Problem {
+  claim terminates
+
   var order = List<Size>(), path = List<Size>(), visits = List.filled(nodes.size, Visit.not_yet)
   for start in 0..nodes.size {
     var next: Size? = start

@@ -60,6 +60,8 @@ pub fn leaf<V>(
 
 // Plans for the fewest overrides: every change of value between a parent and a child costs 1.
 pub fn plan<V: Key + Copy + Owned>(nodes: [Node<V>]) -> Plan<V> fails Problem {
+  claim terminates
+
   plan_with_costs(nodes, (_, _) => 1)
 }
 
