@@ -16,6 +16,6 @@
 
 ## Other rules
 - A declaration whose value changes counts as one disturbed, as does one that's removed. An addition disturbs nothing.
-- If cost and disturbance both tie, the placement with the fewest additions wins. Past that, a group takes the value that the list of nodes mentions first, and a leaf the one that it lists first.
+- If cost and disturbance both tie, the placement with the fewest additions wins. Past that, parents choose before their children. A leaf takes the value that it lists first, and a group the one that's mentioned first: by the nodes in order, each with what it accepts before what it declares, and then by `other_values`.
 - A group with no leaves under it may have any value, so its declaration is removed if that saves anything.
 - A node made by `leaf` may have children. It still has to get a value that it accepts.

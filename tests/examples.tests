@@ -131,3 +131,31 @@ test "when all else ties, the value that's mentioned first wins" {
   alone = plan<Int>([leaf("a", none, [second]), leaf("b", none, [first, second])])
   expect written(alone.add) == "a={second} b={first}"
 }
+
+test "a value that a node mentions wins a tie with one that's only offered" {
+  nodes: List<Node<Int>> = [group("all"), leaf("a", "all", [0]), leaf("b", "all", [2])]
+  found = plan_with_costs(nodes, (from, to) => (to - from).abs(), other_values: [2, 1])
+  expect written(found.add) == "all=0 b=2"
+
+  offered = plan_with_costs<Int>([group("all")], (_, _) => 1, other_values: [2, 1])
+  expect written(offered.add) == "all=2"
+}
+
+test "a node mentions the values that it accepts before the one that it declares" {
+  found = plan<Int>([group("spare"), leaf("a", none, [2], :declared(1))])
+  expect written(found.add) == "spare=2 a=2"
+}
+
+test "a cost is asked for once for each ordered pair of different values" {
+  nodes: List<Node<Int>> = [group("all"), leaf("a", "all", [1, 2, 1]), leaf("b", "all", [2])]
+  var asked = List<(Int, Int)>()
+  _ = plan_with_costs(
+    nodes,
+    (from, to) => {
+      asked.push((from, to))
+      1
+    },
+    other_values: [3, 1],
+  )
+  expect asked.sorted() == [(1, 2), (1, 3), (2, 1), (2, 3), (3, 1), (3, 2)]
+}

@@ -1,13 +1,19 @@
 // Compares the package with a model that tries every way to place declarations on a small
 // hierarchy. The model is written from SPEC.md, and shares no code with the package.
 
-import overrides { Existing, Node, Plan, plan_with_costs }
+import overrides { Existing, Node, Plan, plan, plan_with_costs }
 import random
 
 const value_count = 3
 
 // The nodes are named by their positions, and `parents` repeats their parents as positions.
-type World { nodes: List<Node<Int>>, parents: List<Int?>, costs: List<List<Int>> }
+// With no `costs`, the plan is for the fewest overrides.
+type World {
+  nodes: List<Node<Int>>,
+  parents: List<Int?>,
+  costs: List<List<Int>>?,
+  other_values: List<Int>,
+}
 
 // A valid placement, and what comes of it.
 type Outcome { declared: List<Int?>, values: List<Int>, cost: Int, disturbed: Int, added: Int }
@@ -18,6 +24,31 @@ fn Outcome.choice_at(self, node: Int) -> (Int, Bool) {
 
 fn World.value_of(self, declared: [Int?], node: Int) -> Int? {
   declared[node] else @value_of(declared, try @parents[node])
+}
+
+fn World.depth_of(self, node: Int) -> Int {
+  if @parents[node] is some(parent) { 1 + @depth_of(parent) } else { 0 }
+}
+
+// Every value that a node may be given, in the order that they're mentioned, with any repeats.
+fn World.mentioned(self) -> List<Int> {
+  var values = List<Int>()
+  for node in @nodes {
+    if node.accepts is some(accepted) { values.extend(accepted) }
+    if node.existing is :declared(value) | :pinned(value) { values.push(value) }
+  }
+
+  values + @other_values
+}
+
+// The last tie-break, in which the lowest list wins. It has an item for each node, from the top
+// down, which says how early a leaf lists its value, or how early a group's value is mentioned.
+fn World.lateness(self, outcome: Outcome) -> List<Int> {
+  top_down = List.filled_by(@nodes.size, at => at).sorted_by(at => @depth_of(at))
+  top_down.map(at => {
+    preferred = copy @nodes[at].accepts else @mentioned()
+    preferred.find(outcome.values[at]) else panic("a valid placement has no other value")
+  })
 }
 
 // Returns none if the placement isn't valid.
@@ -40,7 +71,7 @@ fn World.judge(self, declared: [Int?]) -> Outcome? {
     parent = @parents[at] else continue
     inherited = try @value_of(declared, parent)
     if inherited != value {
-      outcome.cost += @costs[inherited][value]
+      outcome.cost += if @costs is some(costs) { costs[inherited][value] } else { 1 }
     } else if declared[at] is not none and node.existing is not :pinned(_) {
       return none  // It only repeats what the node would inherit.
     }
@@ -50,12 +81,13 @@ fn World.judge(self, declared: [Int?]) -> Outcome? {
 }
 
 fn World.cheapest_outcomes(self) -> List<Outcome> {
+  values = Set.of(@mentioned())
   var placements: List<List<Int?>> = [[]]
   for _ in @nodes {
     var longer = List<List<Int?>>()
     for placement in placements {
       longer.push(placement + [none])
-      for value in 0..value_count { longer.push(placement + [some(value)]) }
+      for value in values { longer.push(placement + [some(value)]) }
     }
 
     placements = longer
@@ -64,6 +96,19 @@ fn World.cheapest_outcomes(self) -> List<Outcome> {
   outcomes = placements.filter_map(placement => @judge(placement))
   lowest = outcomes.map(outcome => outcome.cost).min()
   outcomes.filter(outcome => lowest == outcome.cost)
+}
+
+// Says whether the reason for a refusal is true of this hierarchy.
+fn World.has(self, problem: overrides.Problem) -> Bool {
+  match problem {
+    :accepts_nothing(name) => @nodes[position(name)].accepts is some([])
+    :unacceptable_pin(name) => {
+      node = @nodes[position(name)]
+      node.existing is :pinned(pin) and node.accepts is some(accepted) and not accepted.has(pin)
+    }
+    :no_values => @mentioned().is_empty()
+    else => false
+  }
 }
 
 // Carries out a plan as its user would, and checks that each edit makes sense when it's reached.
@@ -113,12 +158,15 @@ fn random_world(edit rng: random.Rng) -> World {
     nodes.push(Node { name: "{at}", parent: parent.map(above => "{above}"), accepts, existing })
   }
 
-  is_uniform = rng.below(3) == 0
-  costs = List.filled_by(value_count, _ => {
-    List.filled_by(value_count, _ => if is_uniform { 1 } else { rng.below(4) })
-  })
+  if rng.below(3) == 0 {
+    return World { nodes, parents, costs: none, other_values: [] }
+  }
 
-  World { nodes, parents, costs }
+  costs = List.filled_by(value_count, _ => List.filled_by(value_count, _ => rng.below(4)))
+  var other_values = List.filled_by(value_count, value => value)
+  rng.shuffle(edit other_values)
+  if rng.below(2) == 0 { other_values.truncate(rng.below(value_count)) }
+  World { nodes, parents, costs, other_values }
 }
 
 fn random_values(edit rng: random.Rng) -> List<Int> {
@@ -134,12 +182,16 @@ fn random_existing(edit rng: random.Rng) -> Existing<Int> {
   }
 }
 
+fn World.real_plan(self) -> Plan<Int> {
+  costs = @costs else return plan(@nodes)
+  plan_with_costs(@nodes, (from, to) => costs[from][to], @other_values)
+}
+
 fn compare_with_model(world: World) {
   cheapest = world.cheapest_outcomes()
-  all_values = List.filled_by(value_count, value => value)
-  found = plan_with_costs(world.nodes, (from, to) => world.costs[from][to], all_values) catch e {
+  found = world.real_plan() catch problem {
     expect cheapest.is_empty()
-    expect e is :accepts_nothing(_) | :unacceptable_pin(_)
+    expect world.has(problem)
     return
   }
 
@@ -147,6 +199,9 @@ fn compare_with_model(world: World) {
   expect found.cost == chosen.cost and chosen.cost == cheapest[0].cost
   expect found.remove.size == chosen.disturbed and found.add.size == chosen.added
   expect cheapest.all(other => (chosen.disturbed, chosen.added) <= (other.disturbed, other.added))
+
+  best = cheapest.filter(it => (it.disturbed, it.added) == (chosen.disturbed, chosen.added))
+  expect best.all(other => world.lateness(chosen) <= world.lateness(other))
 
   expect found.choices.size == world.nodes.size
   for at, choice in found.choices {
