@@ -4,7 +4,7 @@
 
 import ./placement {
   Placement, additions, change_cost, declared_at, existing_at, has_no_repeats, inherited_at,
-  is_lost, is_valid, removals, total_cost,
+  is_allowed, is_lost, is_valid, removals, total_cost,
 }
 import ./tree { NodeId, Score, Tree, ValueId }
 
@@ -124,24 +124,24 @@ proof fn best_is_lowest(tree: Tree, id: Int, inherited: ValueId?, count: Int, sl
   if slot < count - 1 { best_is_lowest(tree, id, inherited, count - 1, slot) }
 }
 
-pub proof fn no_loss_is_negative(tree: Tree, placement: Placement, id: Int) {
-  require is_valid(tree, placement), 0 <= id < tree.nodes.size
-  claim at_most(Total {}, loss(tree, placement.values, id))
+pub proof fn no_loss_is_negative(tree: Tree, values: [ValueId], id: Int) {
+  require is_allowed(tree, values), 0 <= id < values.size
+  claim at_most(Total {}, loss(tree, values, id))
 
   allowed = tree.nodes[id].allowed
-  if allowed.find(placement.values[id]) is some(slot) {
-    best_is_lowest(tree, id, inherited_at(tree, placement.values, id), allowed.size, slot)
+  if allowed.find(values[id]) is some(slot) {
+    best_is_lowest(tree, id, inherited_at(tree, values, id), allowed.size, slot)
   }
 }
 
-pub proof fn losses_only_grow(tree: Tree, placement: Placement, from: Int, to: Int) {
-  require is_valid(tree, placement), 0 <= from <= to <= tree.nodes.size
-  claim at_most(lost(tree, placement.values, from), lost(tree, placement.values, to))
+pub proof fn losses_only_grow(tree: Tree, values: [ValueId], from: Int, to: Int) {
+  require is_allowed(tree, values), 0 <= from <= to <= values.size
+  claim at_most(lost(tree, values, from), lost(tree, values, to))
   decreases to
 
   if from < to {
-    losses_only_grow(tree, placement, from, to - 1)
-    no_loss_is_negative(tree, placement, to - 1)
+    losses_only_grow(tree, values, from, to - 1)
+    no_loss_is_negative(tree, values, to - 1)
   }
 }
 

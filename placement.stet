@@ -12,6 +12,11 @@ pub spec fn inherited_at(tree: Tree, values: [ValueId], id: Int) -> ValueId? {
   values.get(try node.parent)
 }
 
+// Each of the first `values.size` nodes has a value that it allows.
+pub spec fn is_allowed(tree: Tree, values: [ValueId]) -> Bool {
+  every id, value in values { tree.nodes.get(id) is some(node) and node.allowed.has(value) }
+}
+
 // Each node's value is the one that it declares or else inherits, and is one that it allows. Each
 // pin is in place.
 pub spec fn is_valid(tree: Tree, placement: Placement) -> Bool {

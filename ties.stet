@@ -5,7 +5,7 @@
 part proofs/ties
 
 import ./optimum
-import ./placement { Placement, inherited_at, is_valid }
+import ./placement { inherited_at, is_allowed }
 import ./sankoff { Below }
 import ./tree { NodeId, Score, Tree, ValueId }
 
@@ -16,30 +16,30 @@ pub data Ways { inherited: Size? = none, declared: Size? = none }
 // `ties[id][slot]` is about the node's value `allowed[slot]`.
 pub type Ties = List<List<Ways>>
 
-// The ties include what the placement does at this node.
-pub spec fn is_listed(tree: Tree, ties: Ties, placement: Placement, id: Int) -> Bool {
+// The ties include what these values do at this node, with at most `limit` extra removals.
+pub spec fn is_listed(tree: Tree, ties: Ties, values: [ValueId], id: Int, limit: Int) -> Bool {
   node = tree.nodes.get(id) else return false
   row = ties.get(id) else return false
-  value = placement.values.get(id) else return false
-  is_declared = node.is_pinned or inherited_at(tree, placement.values, id) != value
+  value = values.get(id) else return false
+  is_declared = node.is_pinned or inherited_at(tree, values, id) != value
   every slot, allowed in node.allowed {
-    if allowed == value { row.get(slot) is some(ways) and ways.has(is_declared) }
+    if allowed == value { row.get(slot) is some(ways) and ways.has(is_declared, limit) }
   }
 }
 
-pub spec fn Ways.has(self, is_declared: Bool) -> Bool {
-  if is_declared { @declared is not none } else { @inherited is not none }
+pub spec fn Ways.has(self, is_declared: Bool, limit: Int) -> Bool {
+  (if is_declared { @declared } else { @inherited }) is some(extra) and extra <= limit
 }
 
 // The node's row is marked for each value that its parent's row has.
 pub spec fn follows_parent(tree: Tree, ties: Ties, id: Int) -> Bool {
   node = tree.nodes.get(id) else return false
   row = ties.get(id) else return false
-  parent = node.parent else return is_marked(tree, id, row, none, row.size)
+  parent = node.parent else return is_marked(tree, id, row, none, 0, row.size)
   above = ties.get(parent) else return false
   every slot, ways in above {
-    if ways.has(true) or ways.has(false) {
-      is_marked(tree, id, row, tree.nodes[parent].allowed.get(slot), row.size)
+    if ways.fewest_extra() is some(extra) {
+      is_marked(tree, id, row, tree.nodes[parent].allowed.get(slot), extra, row.size)
     }
   }
 }
@@ -56,8 +56,8 @@ pub fn find_ties(tree: Tree, below: Below) -> Ties {
     if node.parent is some(parent) {
       for slot, inherited in tree.nodes[parent].allowed {
         invariant every at in 0..slot {
-          if ties[parent][at].has(true) or ties[parent][at].has(false) {
-            is_marked(tree, id, row, tree.nodes[parent].allowed[at], row.size)
+          if ties[parent][at].fewest_extra() is some(fewest) {
+            is_marked(tree, id, row, tree.nodes[parent].allowed[at], fewest, row.size)
           }
         }
 
@@ -85,13 +85,13 @@ fn mark_cheapest(
   edit row: [Ways],
 ) {
   proved require sankoff.is_row(tree, id, scores, id + 1), row.size == scores.size
-  claim is_marked(tree, id, row, inherited, row.size)
+  claim is_marked(tree, id, row, inherited, extra_above, row.size)
   claim keeps_marks(old row, row)
 
   node = tree.nodes[id]
   best = sankoff.best_pick(tree, id, scores, inherited).score
   for slot, value in node.allowed {
-    invariant is_marked(tree, id, row, inherited, slot) and keeps_marks(old row, row)
+    invariant is_marked(tree, id, row, inherited, extra_above, slot) and keeps_marks(old row, row)
 
     score = tree.score_at(id, inherited, value).plus(scores[slot])
     if score.cost == best.cost {
