@@ -4,6 +4,7 @@
 
 part proofs/ties
 
+import ./completion { completed, is_start }
 import ./optimum
 import ./placement { inherited_at, is_allowed }
 import ./sankoff { Below }
@@ -31,6 +32,35 @@ pub spec fn Ways.has(self, is_declared: Bool, limit: Int) -> Bool {
   (if is_declared { @declared } else { @inherited }) is some(extra) and extra <= limit
 }
 
+// Some cheapest placement does this at the node, with exactly `extra` more removals than the best.
+// It's enough to give the values as far as that node, since the rest can be completed.
+pub spec fn is_real(tree: Tree, id: Int, value: ValueId, is_declared: Bool, extra: Int) -> Bool {
+  opaque
+  any values: List<ValueId> { is_example(tree, values, id, value, is_declared, extra) }
+}
+
+pub spec fn is_example(
+  tree: Tree,
+  values: [ValueId],
+  id: Int,
+  value: ValueId,
+  is_declared: Bool,
+  extra: Int,
+) -> Bool {
+  tree.nodes.get(id) is some(node)
+    and values.size == id + 1
+    and is_start(tree, values, extra)
+    and values[id] == value
+    and is_declared == (node.is_pinned or inherited_at(tree, values, id) != value)
+}
+
+pub spec fn is_real_row(tree: Tree, id: Int, row: [Ways]) -> Bool {
+  tree.nodes.get(id) is some(node) and row.size == node.allowed.size and every slot, ways in row {
+    (if ways.declared is some(extra) { is_real(tree, id, node.allowed[slot], true, extra) })
+      and (if ways.inherited is some(extra) { is_real(tree, id, node.allowed[slot], false, extra) })
+  }
+}
+
 // The node's row is marked for each value that its parent's row has.
 pub spec fn follows_parent(tree: Tree, ties: Ties, id: Int) -> Bool {
   node = tree.nodes.get(id) else return false
@@ -47,14 +77,16 @@ pub spec fn follows_parent(tree: Tree, ties: Ties, id: Int) -> Bool {
 pub fn find_ties(tree: Tree, below: Below) -> Ties {
   proved require sankoff.is_scored(tree, below)
   claim every id in 0..tree.nodes.size { follows_parent(tree, result, id) }
+  claim result.size == tree.nodes.size and every id, row in result { is_real_row(tree, id, row) }
 
   var ties: Ties = []
   for id, node in tree.nodes {
-    invariant every at, row in ties { row.size == tree.nodes[at].allowed.size }
+    invariant every at, row in ties { is_real_row(tree, at, row) }
 
     var row = List.filled(node.allowed.size, Ways {})
     if node.parent is some(parent) {
       for slot, inherited in tree.nodes[parent].allowed {
+        invariant is_real_row(tree, id, row)
         invariant every at in 0..slot {
           if ties[parent][at].fewest_extra() is some(fewest) {
             is_marked(tree, id, row, tree.nodes[parent].allowed[at], fewest, row.size)
@@ -62,9 +94,18 @@ pub fn find_ties(tree: Tree, below: Below) -> Ties {
         }
 
         extra = ties[parent][slot].fewest_extra() else continue
+        proof real_parent_reaches(
+          tree,
+          id,
+          parent,
+          inherited,
+          ties[parent][slot].declared == extra,
+          extra,
+        )
         mark_cheapest(tree, id, below[id], inherited, extra, edit row)
       }
     } else {
+      proof top_is_reached(tree, id)
       mark_cheapest(tree, id, below[id], none, 0, edit row)
     }
 
@@ -85,16 +126,20 @@ fn mark_cheapest(
   edit row: [Ways],
 ) {
   proved require sankoff.is_row(tree, id, scores, id + 1), row.size == scores.size
+  proved require is_reached(tree, id, inherited, extra_above), is_real_row(tree, id, row)
   claim is_marked(tree, id, row, inherited, extra_above, row.size)
+  claim is_real_row(tree, id, row)
   claim keeps_marks(old row, row)
 
   node = tree.nodes[id]
   best = sankoff.best_pick(tree, id, scores, inherited).score
   for slot, value in node.allowed {
     invariant is_marked(tree, id, row, inherited, extra_above, slot) and keeps_marks(old row, row)
+    invariant is_real_row(tree, id, row)
 
     score = tree.score_at(id, inherited, value).plus(scores[slot])
     if score.cost == best.cost {
+      proof cheapest_is_real(tree, id, inherited, extra_above, value)
       row[slot].mark(node.declares(inherited, value), extra_above + score.removed - best.removed)
     }
   }

@@ -1,4 +1,4 @@
-// Why no tie is missed.
+// Why no tie is missed, and why each one is real.
 
 part of ties
 
@@ -43,4 +43,74 @@ pub proof fn lossless_is_listed(tree: Tree, ties: Ties, values: [ValueId], id: I
   optimum.losses_only_grow(tree, values, id + 1, count)
   optimum.no_loss_is_negative(tree, values, id)
   if tree.nodes[id].parent is some(parent) { lossless_is_listed(tree, ties, values, parent, id) }
+}
+
+// Some start of a cheapest placement stops just before the node, and gives its parent `inherited`.
+spec fn is_reached(tree: Tree, id: Int, inherited: ValueId?, extra: Int) -> Bool {
+  opaque
+  any values: List<ValueId> { reaches(tree, values, id, inherited, extra) }
+}
+
+spec fn reaches(tree: Tree, values: [ValueId], id: Int, inherited: ValueId?, extra: Int) -> Bool {
+  values.size == id
+    and is_start(tree, values, extra)
+    and inherited_at(tree, values, id) == inherited
+}
+
+proof fn top_is_reached(tree: Tree, id: Int) {
+  require 0 <= id < tree.nodes.size, tree.nodes[id].parent is none
+  claim is_reached(tree, id, none, 0)
+
+  completion.completing_loses_nothing(tree, [], 0, id)
+  prove reaches(tree, completed(tree, [], id), id, none, 0)
+}
+
+proof fn real_parent_reaches(
+  tree: Tree,
+  id: Int,
+  parent: Int,
+  value: ValueId,
+  is_declared: Bool,
+  extra: Int,
+) {
+  require 0 <= id < tree.nodes.size, tree.nodes[id].parent is some(above) and above == parent
+  require is_real(tree, parent, value, is_declared, extra)
+  claim is_reached(tree, id, value, extra)
+
+  unfold is_real(tree, parent, value, is_declared, extra)
+  prove every values: List<ValueId> {
+    if is_example(tree, values, parent, value, is_declared, extra) {
+      is_reached(tree, id, value, extra)
+    }
+  } by {
+    completion.completing_loses_nothing(tree, values, extra, id)
+    prove reaches(tree, completed(tree, values, id), id, value, extra)
+  }
+}
+
+proof fn cheapest_is_real(
+  tree: Tree,
+  id: Int,
+  inherited: ValueId?,
+  extra_above: Int,
+  value: ValueId,
+) {
+  spec gap =
+    optimum.minus(optimum.subtree(tree, id, inherited, value), optimum.best(tree, id, inherited))
+
+  require 0 <= id < tree.nodes.size, is_reached(tree, id, inherited, extra_above)
+  require tree.nodes[id].allowed.has(value), gap.cost == 0
+
+  spec is_declared = tree.nodes[id].is_pinned or inherited != value
+  claim is_real(tree, id, value, is_declared, extra_above + gap.removed)
+
+  unfold is_reached(tree, id, inherited, extra_above)
+  prove every values: List<ValueId> {
+    if reaches(tree, values, id, inherited, extra_above) {
+      is_real(tree, id, value, is_declared, extra_above + gap.removed)
+    }
+  } by {
+    completion.one_more(tree, values, extra_above, value)
+    prove is_example(tree, values + [value], id, value, is_declared, extra_above + gap.removed)
+  }
 }
