@@ -1,6 +1,9 @@
 // The hierarchy as a caller describes it, by names and values in any order, and how that's checked
 // and numbered for the search.
 
+part proofs/hierarchy
+
+import ./labeling { declares_today, is_in_play, may_have, mentions, parent_of }
 import ./tree as numbered { Cost, NodeId, Tree, ValueId }
 
 // What a node declares today. A plan may remove a declaration unless it's pinned.
@@ -43,17 +46,32 @@ Problem is Shown {
 }
 
 // `ids[i]` is the number of the caller's node i, and a ValueId is a position in `values`.
-pub data Numbering<V> { tree: Tree, ids: List<NodeId>, values: List<V> }
+// `order` leads back from the numbers to the caller's positions.
+pub data Numbering<V> {
+  tree: Tree,
+  ids: List<NodeId>,
+  values: List<V>,
+  order: ProofOnly<List<Size>>,
+}
 
 pub fn number<V: Key + Copy>(
   nodes: [Node<V>],
   cost: fn(V, V) -> Int,
   other_values: [V],
 ) -> Numbering<V> fails Problem {
+  claim if succeeds { is_copy(nodes, other_values, result) }
+  claim if succeeds { has_costs(result.tree.costs, result.values, cost) }
+
   parents = parent_positions(nodes)
   order = parents_first(nodes, parents)
   var ids = List<NodeId>.filled(nodes.size, 0)
-  for id, position in order { ids[position] = id }
+  for id, position in order {
+    invariant every earlier in 0..id { ids[order[earlier]] == earlier }
+
+    ids[position] = id
+  }
+
+  prove are_inverses(ids, order, nodes.size)
 
   values = values_in_play(nodes, other_values)
   tree_nodes = order.map(position => {
@@ -65,12 +83,27 @@ pub fn number<V: Key + Copy>(
     tree: Tree { nodes: tree_nodes, costs: cost_table(value_list, cost) },
     ids,
     values: value_list,
+    order: proof_only(order),
   }
 }
 
 fn parent_positions<V>(nodes: [Node<V>]) -> List<Size?> fails Problem {
+  claim if succeeds {
+    nodes.all_distinct(node => node.name) and result.size == nodes.size
+  }
+
+  claim if succeeds {
+    every at, parent in result {
+      parent == parent_of(nodes, at) and (parent is none) == (nodes[at].parent is none)
+    }
+  }
+
   var names = Set<Str>()
-  for node in nodes {
+  for at, node in nodes {
+    invariant names.size == at
+      and every earlier in 0..at { names.key_at(earlier) == nodes[earlier].name }
+    invariant nodes[..at].all_distinct(it => it.name)
+
     if not names.add(node.name) { fail :duplicate_name(node.name) }
   }
 
@@ -85,13 +118,35 @@ type Visit = not_yet | on_path | placed
 // Orders the positions so that each parent comes before its children. From each node it climbs to
 // one that's already placed, and then places the path that it climbed, from the top down.
 fn parents_first<V>(nodes: [Node<V>], parents: [Size?]) -> List<Size> fails Problem {
+  proved require parents.size == nodes.size
   claim terminates
+  claim if succeeds {
+    is_top_down(result, parents) and every at in 0..nodes.size { result.has(at) }
+  }
+
+  claim if succeeds { result.size == nodes.size }
 
   var order = List<Size>(), path = List<Size>(), visits = List.filled(nodes.size, Visit.not_yet)
   for start in 0..nodes.size {
+    invariant path.is_empty() and is_top_down(order, parents)
+    invariant every at, visit in visits {
+      visit == if order.has(at) { Visit.placed } else { Visit.not_yet }
+    }
+
+    invariant every at in 0..start { order.has(at) }
+
     var next: Size? = start
     while next is some(position) and visits[position] != :placed {
       decreases visits.count(visit => visit == :not_yet)
+      invariant every at, visit in visits {
+        (visit == :placed) == order.has(at) and (visit == :on_path) == path.has(at)
+      }
+
+      invariant path.all_distinct(at => at) and every at in path { at < nodes.size }
+      invariant (path.first() else next) == start
+      invariant every step, at in path {
+        parents[at] == if step + 1 < path.size { some(path[step + 1]) } else { next }
+      }
 
       if visits[position] == :on_path { fail :cycle(nodes[position].name) }
       visits[position] = :on_path
@@ -99,7 +154,19 @@ fn parents_first<V>(nodes: [Node<V>], parents: [Size?]) -> List<Size> fails Prob
       next = parents[position]
     }
 
-    for position in reverse path {
+    spec before = order
+    for step, position in reverse path {
+      invariant is_top_down(order, parents)
+      invariant every at, visit in visits { (visit == :placed) == order.has(at) }
+      invariant every at, visit in visits {
+        if visit == :on_path {
+          any lower in 0..step { path[lower] == at }
+        }
+      }
+
+      invariant every at in before { order.has(at) }
+      invariant every other, at in path { order.has(at) == (other >= step) }
+
       visits[position] = :placed
       order.push(position)
     }
@@ -107,12 +174,20 @@ fn parents_first<V>(nodes: [Node<V>], parents: [Size?]) -> List<Size> fails Prob
     path.clear()
   }
 
+  proof pigeonhole_in_range(order, at => at, 0, nodes.size)
+  proof pigeonhole(range_list(0, nodes.size), at => at, order)
   order
 }
 
 fn values_in_play<V: Key + Copy>(nodes: [Node<V>], other_values: [V]) -> Set<V> {
+  claim every value: V { result.has(value) == is_in_play(nodes, other_values, value) }
+
   var values = Set<V>()
-  for node in nodes {
+  for at, node in nodes {
+    invariant every value: V {
+      values.has(value) == any earlier in 0..at { mentions(nodes[earlier], value) }
+    }
+
     if node.accepts is some(accepted) { values.extend(accepted) }
     if node.existing.value() is some(value) { values.add(value) }
   }
@@ -123,6 +198,10 @@ fn values_in_play<V: Key + Copy>(nodes: [Node<V>], other_values: [V]) -> Set<V> 
 
 fn number_node<V: Key + Copy>(node: Node<V>, parent: NodeId?, values: Set<V>) -> numbered.Node
     fails Problem {
+  claim if succeeds {
+    result.parent == parent and is_copy_of_node(node, result, values.items().map(item => item.key))
+  }
+
   var allowed = if node.accepts is some(accepted) {
     if accepted.is_empty() { fail :accepts_nothing(node.name) }
     Set.of(accepted.map(value => id_of(value, values))).into_list()
@@ -147,6 +226,8 @@ fn id_of<V: Key>(value: V, values: Set<V>) -> ValueId {
 
 // Keeping a value isn't a change, so `cost` is only asked about values that differ.
 fn cost_table<V>(values: [V], cost: fn(V, V) -> Int) -> List<List<Cost>> fails Problem {
+  claim if succeeds { has_costs(result, values, cost) }
+
   List.filled_by(values.size, from => {
     List<Cost>.filled_by(values.size, to => {
       amount = if from == to { 0 } else { cost(values[from], values[to]) }

@@ -73,7 +73,7 @@ pub fn plan_with_costs<V: Key + Copy + Owned>(
   cost: fn(V, V) -> Int,
   other_values: [V] = [],
 ) -> Plan<V> fails Problem {
-  hierarchy.Numbering { tree, ids, values } = hierarchy.number(nodes, cost, other_values)
+  hierarchy.Numbering { tree, ids, values, .. } = hierarchy.number(nodes, cost, other_values)
   below = sankoff.score_subtrees(tree)
   placement = sankoff.best_placement(tree, below)
   tied = ties.find_ties(tree, below)
