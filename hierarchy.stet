@@ -59,7 +59,10 @@ pub fn number<V: Key + Copy>(
   cost: fn(V, V) -> Int,
   other_values: [V],
 ) -> Numbering<V> fails Problem {
-  claim if succeeds { is_copy(nodes, other_values, result) }
+  claim if succeeds {
+    is_copy(nodes, result) and are_in_play(nodes, other_values, result.values)
+  }
+
   claim if succeeds { has_costs(result.tree.costs, result.values, cost) }
 
   parents = parent_positions(nodes)

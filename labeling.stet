@@ -12,9 +12,11 @@ pub spec fn parent_of<V>(nodes: [Node<V>], at: Int) -> Int? {
   position_of(nodes, try (try nodes.get(at)).parent)
 }
 
-pub spec fn declares_today<V: Equal>(node: Node<V>, value: V) -> Bool {
-  node.existing is :declared(existing) | :pinned(existing) and existing == value
+pub spec fn existing_of<V>(node: Node<V>) -> V? {
+  if node.existing is :declared(value) | :pinned(value) { value } else { none }
 }
+
+pub spec fn declares_today<V: Equal>(node: Node<V>, value: V) -> Bool { existing_of(node) == value }
 
 pub spec fn accepts<V: Equal>(node: Node<V>, value: V) -> Bool {
   if node.accepts is some(accepted) { accepted.has(value) }
@@ -31,4 +33,25 @@ pub spec fn mentions<V: Equal>(node: Node<V>, value: V) -> Bool {
 
 pub spec fn is_in_play<V: Equal>(nodes: [Node<V>], other_values: [V], value: V) -> Bool {
   other_values.has(value) or any node in nodes { mentions(node, value) }
+}
+
+pub spec fn is_valid<V: Equal>(nodes: [Node<V>], other_values: [V], labels: [V]) -> Bool {
+  labels.size == nodes.size and every at, label in labels {
+    may_have(nodes[at], label) and is_in_play(nodes, other_values, label)
+  }
+}
+
+// The value of the node's parent, or none at the top.
+pub spec fn inherited_at<V>(nodes: [Node<V>], labels: [V], at: Int) -> V? {
+  labels.get(try parent_of(nodes, at))
+}
+
+// A labeling has a declaration at each top, at each pin, and wherever the value changes.
+pub spec fn is_declared<V: Equal>(nodes: [Node<V>], labels: [V], at: Int) -> Bool {
+  (nodes.get(at) is some(node) and node.existing is :pinned(_))
+    or inherited_at(nodes, labels, at) != labels.get(at)
+}
+
+pub spec fn declared_at<V: Equal>(nodes: [Node<V>], labels: [V], at: Int) -> V? {
+  if is_declared(nodes, labels, at) { labels.get(at) } else { none }
 }

@@ -3,9 +3,15 @@
 
 pub module
 
+part proofs/edits
+
 import ./hierarchy
+import ./labeling
+import ./placement
+import ./promises
 import ./sankoff
 import ./ties
+import ./translation
 import ./tree as numbered { ValueId }
 
 pub type Node<V> = hierarchy.Node<V>
@@ -61,6 +67,13 @@ pub fn leaf<V>(
 // Plans for the fewest overrides: every change of value between a parent and a child costs 1.
 pub fn plan<V: Key + Copy + Owned>(nodes: [Node<V>]) -> Plan<V> fails Problem {
   claim terminates
+  claim if succeeds {
+    promises.satisfies_every_leaf(nodes, result)
+      and promises.leaves_pins_alone(nodes, result)
+      and promises.keeps_or_removes_each(nodes, result)
+      and promises.adds_only_where_free(nodes, result)
+      and promises.has_true_choices(nodes, result)
+  }
 
   plan_with_costs(nodes, (_, _) => 1)
 }
@@ -73,18 +86,52 @@ pub fn plan_with_costs<V: Key + Copy + Owned>(
   cost: fn(V, V) -> Int,
   other_values: [V] = [],
 ) -> Plan<V> fails Problem {
-  hierarchy.Numbering { tree, ids, values, .. } = hierarchy.number(nodes, cost, other_values)
-  below = sankoff.score_subtrees(tree)
-  placement = sankoff.best_placement(tree, below)
-  tied = ties.find_ties(tree, below)
+  claim if succeeds {
+    promises.satisfies_every_leaf(nodes, result)
+      and promises.leaves_pins_alone(nodes, result)
+      and promises.keeps_or_removes_each(nodes, result)
+      and promises.adds_only_where_free(nodes, result)
+      and promises.has_true_choices(nodes, result)
+  }
 
-  score = sankoff.score_values(tree, placement.values)
-  var found = Plan<V> { cost: Int.of(score.cost) else fail :cost_too_large }
+  numbering = hierarchy.number(nodes, cost, other_values)
+  tree = numbering.tree
+  below = sankoff.score_subtrees(tree)
+  chosen = sankoff.best_placement(tree, below)
+  tied = ties.find_ties(tree, below)
+  total = Int.of(sankoff.score_values(tree, chosen.values).cost) else fail :cost_too_large
+
+  proof translation.labels_are_valid(nodes, other_values, numbering, chosen.values)
+  spec labels = translation.labels_for(numbering, chosen.values)
+  found = write_plan(nodes, numbering, chosen, tied, total)
+  proof edits_are_right(nodes, other_values, numbering, labels, found)
+  found
+}
+
+// Puts the search's answer in the caller's names and values.
+fn write_plan<V: Key + Copy + Owned>(
+  nodes: [Node<V>],
+  numbering: hierarchy.Numbering<V>,
+  chosen: placement.Placement,
+  tied: ties.Ties,
+  cost: Int,
+) -> Plan<V> {
+  proved require hierarchy.is_copy(nodes, numbering)
+  proved require placement.is_valid(numbering.tree, chosen),
+    placement.has_no_repeats(numbering.tree, chosen)
+  spec labels = translation.labels_for(numbering, chosen.values)
+  claim result.cost == cost and describes(nodes, labels, result, nodes.size)
+
+  hierarchy.Numbering { tree, ids, values, .. } = numbering
+  var found = Plan<V> { cost }
   for position, node in nodes {
+    invariant found.cost == cost and describes(nodes, labels, found, position)
+
+    proof translation.node_agrees(nodes, numbering, labels, chosen.values, position)
     id = ids[position]
-    value = placement.values[id]
-    is_declared = placement.declared[id] is not none
-    found.add_edits(node, placement.declared[id].map(declared => values[declared]))
+    value = chosen.values[id]
+    is_declared = chosen.declared[id] is not none
+    found.add_edits(node, chosen.declared[id].map(declared => values[declared]))
     found.choices.push(Choice {
       node: node.name,
       value: values[value],

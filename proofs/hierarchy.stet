@@ -2,18 +2,12 @@
 
 part of hierarchy
 
-pub spec fn is_copy<V: Equal>(
-  nodes: [Node<V>],
-  other_values: [V],
-  numbering: Numbering<V>,
-) -> Bool {
+// The numbering has the same nodes, with the same parents, allowed values and declarations.
+pub spec fn is_copy<V: Equal>(nodes: [Node<V>], numbering: Numbering<V>) -> Bool {
   nodes.all_distinct(node => node.name)
     and numbering.tree.nodes.size == nodes.size
     and are_inverses(numbering.ids, numbering.order, nodes.size)
     and numbering.values.all_distinct(value => value)
-    and (every value: V {
-      numbering.values.has(value) == is_in_play(nodes, other_values, value)
-    })
     and every at, node in nodes {
       numbered_node = numbering.tree.nodes[numbering.ids[at]]
       is_copy_of_node(node, numbered_node, numbering.values)
@@ -45,6 +39,10 @@ pub spec fn is_copy_of_node<V: Equal>(
     })
     and (every id in numbered_node.allowed { id < values.size })
     and (every id, value in values { numbered_node.allowed.has(id) == may_have(node, value) })
+}
+
+pub spec fn are_in_play<V: Equal>(nodes: [Node<V>], other_values: [V], values: [V]) -> Bool {
+  every value: V { values.has(value) == is_in_play(nodes, other_values, value) }
 }
 
 pub spec fn has_costs<V>(costs: [List<Cost>], values: [V], cost: fn(V, V) -> Int) -> Bool {

@@ -1,0 +1,71 @@
+// What a Plan promises its caller, with one term for each rule in NOTES.md. `plan` and
+// `plan_with_costs` claim them.
+
+import ./hierarchy { Node }
+import ./labeling { accepts, declares_today, existing_of, is_declared, parent_of }
+import ./overrides { Declaration, Plan }
+
+// What the node declares once the caller has applied `remove` and then `add`.
+pub spec fn declared_after<V: Equal>(node: Node<V>, plan: Plan<V>) -> V? {
+  if plan.add.first_where(it => it.node == node.name) is some(added) { return added.value }
+  if plan.remove.any(it => it.node == node.name) { none } else { existing_of(node) }
+}
+
+// What the node then has, if it or one of its nearest `steps` ancestors declares anything.
+pub spec fn value_after<V: Equal>(nodes: [Node<V>], plan: Plan<V>, at: Int, steps: Int) -> V? {
+  decreases max(steps, 0)
+
+  if declared_after(try nodes.get(at), plan) is some(value) { return value }
+  if steps > 0 {
+    value_after(nodes, plan, try parent_of(nodes, at), steps - 1)
+  } else {
+    none
+  }
+}
+
+// Rule 1. Once the plan is applied, every node has a value that it accepts.
+pub spec fn satisfies_every_leaf<V: Equal>(nodes: [Node<V>], plan: Plan<V>) -> Bool {
+  every at, node in nodes {
+    value_after(nodes, plan, at, nodes.size) is some(value) and accepts(node, value)
+  }
+}
+
+// Rule 2. No edit touches a pinned node.
+pub spec fn leaves_pins_alone<V>(nodes: [Node<V>], plan: Plan<V>) -> Bool {
+  every node in nodes {
+    if node.existing is :pinned(_) {
+      plan.remove.all(it => it.node != node.name) and plan.add.all(it => it.node != node.name)
+    }
+  }
+}
+
+// Rule 6. Each existing declaration is once in either `keep` or `remove`, and nothing else is.
+pub spec fn keeps_or_removes_each<V: Equal>(nodes: [Node<V>], plan: Plan<V>) -> Bool {
+  every declaration: Declaration<V> {
+    exists = any node in nodes {
+      node.name == declaration.node and declares_today(node, declaration.value)
+    }
+
+    plan.keep.count_of(declaration) + plan.remove.count_of(declaration) == Int(exists)
+  }
+}
+
+// An addition is to a node of the hierarchy, which keeps nothing and gets no other addition.
+pub spec fn adds_only_where_free<V>(nodes: [Node<V>], plan: Plan<V>) -> Bool {
+  plan.add.all_distinct(it => it.node) and every added in plan.add {
+    nodes.any(node => node.name == added.node) and plan.keep.all(it => it.node != added.node)
+  }
+}
+
+pub spec fn labels_of<V>(plan: Plan<V>) -> [V] { plan.choices.map(choice => choice.value) }
+
+// The choices say what applying the plan does at each node, which is to declare a value just where
+// the labeling needs one.
+pub spec fn has_true_choices<V: Equal>(nodes: [Node<V>], plan: Plan<V>) -> Bool {
+  plan.choices.size == nodes.size and every at, choice in plan.choices {
+    choice.node == nodes[at].name
+      and value_after(nodes, plan, at, nodes.size) == choice.value
+      and choice.is_declared == (declared_after(nodes[at], plan) is not none)
+      and choice.is_declared == is_declared(nodes, labels_of(plan), at)
+  }
+}
