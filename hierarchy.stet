@@ -59,11 +59,7 @@ pub fn number<V: Key + Copy>(
   cost: fn(V, V) -> Int,
   other_values: [V],
 ) -> Numbering<V> fails Problem {
-  claim if succeeds {
-    is_copy(nodes, result) and are_in_play(nodes, other_values, result.values)
-  }
-
-  claim if succeeds { has_costs(result.tree.costs, result.values, cost) }
+  claim if succeeds { is_faithful(nodes, cost, other_values, result) }
 
   parents = parent_positions(nodes)
   order = parents_first(nodes, parents)

@@ -55,3 +55,40 @@ pub spec fn is_declared<V: Equal>(nodes: [Node<V>], labels: [V], at: Int) -> Boo
 pub spec fn declared_at<V: Equal>(nodes: [Node<V>], labels: [V], at: Int) -> V? {
   if is_declared(nodes, labels, at) { labels.get(at) } else { none }
 }
+
+pub spec fn cost_at<V: Equal>(
+  nodes: [Node<V>],
+  cost: fn(V, V) -> Int,
+  labels: [V],
+  at: Int,
+) -> Int {
+  from = inherited_at(nodes, labels, at) else return 0
+  to = labels.get(at) else return 0
+  if from == to { 0 } else { cost(from, to) }
+}
+
+// This is 1 if the node has a declaration that the labeling removes or changes.
+pub spec fn removal_at<V: Equal>(nodes: [Node<V>], labels: [V], at: Int) -> Int {
+  node = nodes.get(at) else return 0
+  existing = existing_of(node)
+  Int(existing is not none and existing != declared_at(nodes, labels, at))
+}
+
+// This is 1 if the labeling gives the node a declaration that's new or changed.
+pub spec fn addition_at<V: Equal>(nodes: [Node<V>], labels: [V], at: Int) -> Int {
+  node = nodes.get(at) else return 0
+  declared = declared_at(nodes, labels, at)
+  Int(declared is not none and declared != existing_of(node))
+}
+
+pub spec fn total_cost<V: Equal>(nodes: [Node<V>], cost: fn(V, V) -> Int, labels: [V]) -> Int {
+  range_list(0, nodes.size).sum(at => cost_at(nodes, cost, labels, at))
+}
+
+pub spec fn removals<V: Equal>(nodes: [Node<V>], labels: [V]) -> Int {
+  range_list(0, nodes.size).sum(at => removal_at(nodes, labels, at))
+}
+
+pub spec fn additions<V: Equal>(nodes: [Node<V>], labels: [V]) -> Int {
+  range_list(0, nodes.size).sum(at => addition_at(nodes, labels, at))
+}

@@ -163,7 +163,7 @@ proof fn tops_inherit_nothing(tree: Tree, values: [ValueId], from: Int) {
   if from < tree.nodes.size { tops_inherit_nothing(tree, values, from + 1) }
 }
 
-proof fn losses_add_up(tree: Tree, values: [ValueId], count: Int) {
+pub proof fn losses_add_up(tree: Tree, values: [ValueId], count: Int) {
   require 0 <= count <= tree.nodes.size
   claim plus(paid(tree, values, count), ahead(tree, values, count, count))
     == plus(optimum(tree), lost(tree, values, count))
@@ -175,6 +175,23 @@ proof fn losses_add_up(tree: Tree, values: [ValueId], count: Int) {
     losses_add_up(tree, values, count - 1)
     children_come_ahead(tree, values, count - 1, count)
   }
+}
+
+pub spec fn own_at(tree: Tree, values: [ValueId], id: Int) -> Total {
+  own(tree, id, inherited_at(tree, values, id), values.get(id))
+}
+
+pub proof fn paid_is_a_sum(tree: Tree, values: [ValueId], count: Int) {
+  require 0 <= count
+  claim paid(tree, values, count) == Total {
+    cost: range_list(0, count).sum(id => own_at(tree, values, id).cost),
+    removed: range_list(0, count).sum(id => own_at(tree, values, id).removed),
+    added: range_list(0, count).sum(id => own_at(tree, values, id).added),
+  }
+
+  decreases count
+
+  if count > 0 { paid_is_a_sum(tree, values, count - 1) }
 }
 
 proof fn paid_cost(tree: Tree, values: [ValueId], count: Int) {

@@ -3,10 +3,11 @@
 
 pub module
 
-part proofs/edits
+part proofs/edits, proofs/cheapest
 
 import ./hierarchy
 import ./labeling
+import ./optimum
 import ./placement
 import ./promises
 import ./sankoff
@@ -75,6 +76,12 @@ pub fn plan<V: Key + Copy + Owned>(nodes: [Node<V>]) -> Plan<V> fails Problem {
       and promises.has_true_choices(nodes, result)
   }
 
+  claim if succeeds {
+    promises.has_true_cost(nodes, (_, _) => 1, [], result)
+      and promises.is_cheapest(nodes, (_, _) => 1, [], result)
+      and promises.disturbs_fewest(nodes, (_, _) => 1, [], result)
+  }
+
   plan_with_costs(nodes, (_, _) => 1)
 }
 
@@ -94,6 +101,12 @@ pub fn plan_with_costs<V: Key + Copy + Owned>(
       and promises.has_true_choices(nodes, result)
   }
 
+  claim if succeeds {
+    promises.has_true_cost(nodes, cost, other_values, result)
+      and promises.is_cheapest(nodes, cost, other_values, result)
+      and promises.disturbs_fewest(nodes, cost, other_values, result)
+  }
+
   numbering = hierarchy.number(nodes, cost, other_values)
   tree = numbering.tree
   below = sankoff.score_subtrees(tree)
@@ -105,6 +118,8 @@ pub fn plan_with_costs<V: Key + Copy + Owned>(
   spec labels = translation.labels_for(numbering, chosen.values)
   found = write_plan(nodes, numbering, chosen, tied, total)
   proof edits_are_right(nodes, other_values, numbering, labels, found)
+  proof chosen_is_optimum(nodes, cost, numbering, chosen, labels, found)
+  proof optimum_is_best(nodes, cost, other_values, numbering, found)
   found
 }
 

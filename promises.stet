@@ -2,7 +2,10 @@
 // `plan_with_costs` claim them.
 
 import ./hierarchy { Node }
-import ./labeling { accepts, declares_today, existing_of, is_declared, parent_of }
+import ./labeling {
+  accepts, additions, declares_today, existing_of, is_declared, is_valid, parent_of, removals,
+  total_cost,
+}
 import ./overrides { Declaration, Plan }
 
 // What the node declares once the caller has applied `remove` and then `add`.
@@ -67,5 +70,43 @@ pub spec fn has_true_choices<V: Equal>(nodes: [Node<V>], plan: Plan<V>) -> Bool 
       and value_after(nodes, plan, at, nodes.size) == choice.value
       and choice.is_declared == (declared_after(nodes[at], plan) is not none)
       and choice.is_declared == is_declared(nodes, labels_of(plan), at)
+  }
+}
+
+// Rule 3. The plan's own labeling is valid, and its cost is the one that's reported.
+pub spec fn has_true_cost<V: Equal>(
+  nodes: [Node<V>],
+  cost: fn(V, V) -> Int,
+  other_values: [V],
+  plan: Plan<V>,
+) -> Bool {
+  is_valid(nodes, other_values, labels_of(plan))
+    and plan.cost == total_cost(nodes, cost, labels_of(plan))
+}
+
+// Rule 3. No valid labeling costs less.
+pub spec fn is_cheapest<V: Equal>(
+  nodes: [Node<V>],
+  cost: fn(V, V) -> Int,
+  other_values: [V],
+  plan: Plan<V>,
+) -> Bool {
+  every rival: List<V> {
+    if is_valid(nodes, other_values, rival) { plan.cost <= total_cost(nodes, cost, rival) }
+  }
+}
+
+// Rule 4. No equally cheap labeling removes fewer declarations, or removes as few and adds fewer.
+pub spec fn disturbs_fewest<V: Equal>(
+  nodes: [Node<V>],
+  cost: fn(V, V) -> Int,
+  other_values: [V],
+  plan: Plan<V>,
+) -> Bool {
+  every rival: List<V> {
+    if is_valid(nodes, other_values, rival) and total_cost(nodes, cost, rival) == plan.cost {
+      plan.remove.size < removals(nodes, rival)
+        or (plan.remove.size == removals(nodes, rival) and plan.add.size <= additions(nodes, rival))
+    }
   }
 }

@@ -1,8 +1,9 @@
 // Carries facts between a labeling of the caller's nodes and the same one in the search's numbers.
 // None of this is compiled.
 
-import ./hierarchy { Node, Numbering, are_in_play, is_copy }
+import ./hierarchy { Node, Numbering, are_in_play, are_inverses, has_costs, is_copy, is_faithful }
 import ./labeling
+import ./optimum { Total, own_at }
 import ./placement
 import ./tree { ValueId }
 
@@ -19,6 +20,20 @@ pub spec fn labels_for<V: Equal>(numbering: Numbering<V>, values: [ValueId]) -> 
   require every id in numbering.ids { id < values.size and values[id] < numbering.values.size }
 
   numbering.ids.map(id => numbering.values[values[id]])
+}
+
+pub spec fn values_for<V: Equal>(numbering: Numbering<V>, labels: [V]) -> [ValueId] {
+  require every at in numbering.order { at < labels.size }
+
+  numbering.order.map(at => numbering.values.find(labels[at]) else 0)
+}
+
+pub spec fn score_of<V: Equal>(nodes: [Node<V>], cost: fn(V, V) -> Int, labels: [V]) -> Total {
+  Total {
+    cost: labeling.total_cost(nodes, cost, labels),
+    removed: labeling.removals(nodes, labels),
+    added: labeling.additions(nodes, labels),
+  }
 }
 
 pub spec fn label_for<V>(numbering: Numbering<V>, value: ValueId?) -> V? {
@@ -53,4 +68,131 @@ pub proof fn node_agrees<V: Equal>(
   claim (labeling.inherited_at(nodes, labels, at) is none) == (inherited is none)
   claim labeling.is_declared(nodes, labels, at)
     == numbering.tree.nodes[id].declares(inherited, values[id])
+}
+
+pub proof fn values_are_allowed<V: Equal>(
+  nodes: [Node<V>],
+  other_values: [V],
+  numbering: Numbering<V>,
+  labels: [V],
+) {
+  require is_copy(nodes, numbering), are_in_play(nodes, other_values, numbering.values)
+  require labeling.is_valid(nodes, other_values, labels)
+  claim agree(numbering, labels, values_for(numbering, labels))
+  claim placement.is_allowed(numbering.tree, values_for(numbering, labels))
+}
+
+proof fn node_scores_agree<V: Equal>(
+  nodes: [Node<V>],
+  cost: fn(V, V) -> Int,
+  numbering: Numbering<V>,
+  labels: [V],
+  values: [ValueId],
+  at: Int,
+) {
+  require is_copy(nodes, numbering), has_costs(numbering.tree.costs, numbering.values, cost)
+  require agree(numbering, labels, values), 0 <= at < nodes.size
+  claim own_at(numbering.tree, values, numbering.ids[at]) == Total {
+    cost: labeling.cost_at(nodes, cost, labels, at),
+    removed: labeling.removal_at(nodes, labels, at),
+    added: labeling.addition_at(nodes, labels, at),
+  }
+
+  node_agrees(nodes, numbering, labels, values, at)
+}
+
+proof fn counted_once(items: [Int], item: Int) {
+  require items.all_distinct(it => it)
+  claim items.count_of(item) == Int(items.has(item))
+  decreases items.size
+
+  if items.size > 0 { counted_once(items[..items.size - 1], item) }
+}
+
+// A sum over the nodes is the same in either order.
+proof fn renumbered_sum(
+  ids: [Size],
+  order: [Size],
+  by_position: fn(Int) -> Int,
+  by_id: fn(Int) -> Int,
+) {
+  require are_inverses(ids, order, ids.size), every at, id in ids { by_position(at) == by_id(id) }
+  claim range_list(0, ids.size).sum(by_position) == range_list(0, ids.size).sum(by_id)
+
+  numbers = ids.map(id => Int(id))
+  prove every id in 0..ids.size { numbers[order[id]] == id }
+  prove every id in numbers + range_list(0, ids.size) {
+    numbers.count_of(id) == range_list(0, ids.size).count_of(id)
+  } by {
+    counted_once(numbers, id)
+    counted_once(range_list(0, ids.size), id)
+    prove numbers[order[id]] == id and range_list(0, ids.size)[id] == id
+  }
+
+  permutation_sum(numbers, range_list(0, ids.size), by_id)
+  prove range_list(0, ids.size).map(by_position) == numbers.map(by_id)
+}
+
+pub proof fn scores_agree<V: Equal>(
+  nodes: [Node<V>],
+  cost: fn(V, V) -> Int,
+  numbering: Numbering<V>,
+  labels: [V],
+  values: [ValueId],
+) {
+  spec tree = numbering.tree
+
+  require is_copy(nodes, numbering), has_costs(tree.costs, numbering.values, cost)
+  require agree(numbering, labels, values)
+
+  claim score_of(nodes, cost, labels)
+    == optimum.plus(optimum.optimum(tree), optimum.lost(tree, values, nodes.size))
+
+  prove every at, id in numbering.ids {
+    own_at(tree, values, id) == Total {
+      cost: labeling.cost_at(nodes, cost, labels, at),
+      removed: labeling.removal_at(nodes, labels, at),
+      added: labeling.addition_at(nodes, labels, at),
+    }
+  } by {
+    node_scores_agree(nodes, cost, numbering, labels, values, at)
+  }
+
+  renumbered_sum(
+    numbering.ids,
+    numbering.order,
+    at => labeling.cost_at(nodes, cost, labels, at),
+    id => own_at(tree, values, id).cost,
+  )
+  renumbered_sum(
+    numbering.ids,
+    numbering.order,
+    at => labeling.removal_at(nodes, labels, at),
+    id => own_at(tree, values, id).removed,
+  )
+  renumbered_sum(
+    numbering.ids,
+    numbering.order,
+    at => labeling.addition_at(nodes, labels, at),
+    id => own_at(tree, values, id).added,
+  )
+  optimum.paid_is_a_sum(tree, values, nodes.size)
+  optimum.losses_add_up(tree, values, nodes.size)
+}
+
+pub proof fn no_labeling_beats_the_optimum<V: Equal>(
+  nodes: [Node<V>],
+  cost: fn(V, V) -> Int,
+  other_values: [V],
+  numbering: Numbering<V>,
+  labels: [V],
+) {
+  require is_faithful(nodes, cost, other_values, numbering),
+    labeling.is_valid(nodes, other_values, labels)
+  claim optimum.at_most(optimum.optimum(numbering.tree), score_of(nodes, cost, labels))
+
+  values_are_allowed(nodes, other_values, numbering, labels)
+  values = values_for(numbering, labels)
+  scores_agree(nodes, cost, numbering, labels, values)
+  optimum.losses_only_grow(numbering.tree, values, 0, nodes.size)
 }

@@ -2,6 +2,17 @@
 
 part of hierarchy
 
+pub spec fn is_faithful<V: Equal>(
+  nodes: [Node<V>],
+  cost: fn(V, V) -> Int,
+  other_values: [V],
+  numbering: Numbering<V>,
+) -> Bool {
+  is_copy(nodes, numbering)
+    and are_in_play(nodes, other_values, numbering.values)
+    and has_costs(numbering.tree.costs, numbering.values, cost)
+}
+
 // The numbering has the same nodes, with the same parents, allowed values and declarations.
 pub spec fn is_copy<V: Equal>(nodes: [Node<V>], numbering: Numbering<V>) -> Bool {
   nodes.all_distinct(node => node.name)

@@ -1,0 +1,65 @@
+// Why no labeling of the caller's nodes is better than the Plan's.
+
+part of overrides
+
+proof fn listing_sizes<V: Equal>(nodes: [Node<V>], labels: [V], count: Int) {
+  require 0 <= count <= nodes.size
+  claim listing(nodes, labels, :remove, count).size
+    == range_list(0, count).sum(at => labeling.removal_at(nodes, labels, at))
+  claim listing(nodes, labels, :add, count).size
+    == range_list(0, count).sum(at => labeling.addition_at(nodes, labels, at))
+  decreases count
+
+  if count > 0 { listing_sizes(nodes, labels, count - 1) }
+}
+
+// The plan's cost and the sizes of its lists are the optimum of Sankoff's recurrence.
+spec fn is_optimum<V>(numbering: hierarchy.Numbering<V>, found: Plan<V>) -> Bool {
+  optimum.optimum(numbering.tree)
+    == optimum.Total { cost: found.cost, removed: found.remove.size, added: found.add.size }
+}
+
+proof fn chosen_is_optimum<V: Equal>(
+  nodes: [Node<V>],
+  cost: fn(V, V) -> Int,
+  numbering: hierarchy.Numbering<V>,
+  chosen: placement.Placement,
+  labels: [V],
+  found: Plan<V>,
+) {
+  spec tree = numbering.tree
+
+  require hierarchy.is_copy(nodes, numbering),
+    hierarchy.has_costs(tree.costs, numbering.values, cost)
+  require placement.is_valid(tree, chosen), translation.agree(numbering, labels, chosen.values)
+  require every id in 0..nodes.size { optimum.loss(tree, chosen.values, id) == optimum.Total {} }
+  require describes(nodes, labels, found, nodes.size),
+    found.cost == placement.total_cost(tree, chosen.values)
+
+  claim is_optimum(numbering, found) and found.cost == labeling.total_cost(nodes, cost, labels)
+
+  optimum.nothing_is_lost(tree, chosen.values, nodes.size)
+  optimum.score_is_optimum_plus_losses(tree, chosen)
+  translation.scores_agree(nodes, cost, numbering, labels, chosen.values)
+  listing_sizes(nodes, labels, nodes.size)
+}
+
+proof fn optimum_is_best<V: Equal>(
+  nodes: [Node<V>],
+  cost: fn(V, V) -> Int,
+  other_values: [V],
+  numbering: hierarchy.Numbering<V>,
+  found: Plan<V>,
+) {
+  require hierarchy.is_faithful(nodes, cost, other_values, numbering), is_optimum(numbering, found)
+  claim promises.is_cheapest(nodes, cost, other_values, found)
+  claim promises.disturbs_fewest(nodes, cost, other_values, found)
+
+  prove every rival: List<V> {
+    if labeling.is_valid(nodes, other_values, rival) {
+      optimum.at_most(optimum.optimum(numbering.tree), translation.score_of(nodes, cost, rival))
+    }
+  } by {
+    translation.no_labeling_beats_the_optimum(nodes, cost, other_values, numbering, rival)
+  }
+}
