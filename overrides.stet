@@ -3,8 +3,9 @@
 
 pub module
 
-part proofs/edits, proofs/cheapest
+part proofs/edits, proofs/cheapest, proofs/alternatives
 
+import ./completion
 import ./hierarchy
 import ./labeling
 import ./optimum
@@ -68,21 +69,15 @@ pub fn leaf<V>(
 // Plans for the fewest overrides: every change of value between a parent and a child costs 1.
 pub fn plan<V: Key + Copy + Owned>(nodes: [Node<V>]) -> Plan<V> fails Problem {
   claim terminates
-  claim if succeeds {
-    promises.satisfies_every_leaf(nodes, result)
-      and promises.leaves_pins_alone(nodes, result)
-      and promises.keeps_or_removes_each(nodes, result)
-      and promises.adds_only_where_free(nodes, result)
-      and promises.has_true_choices(nodes, result)
-  }
+  claim if succeeds { promises.are_kept(nodes, one_per_change, [], result) }
 
-  claim if succeeds {
-    promises.has_true_cost(nodes, (_, _) => 1, [], result)
-      and promises.is_cheapest(nodes, (_, _) => 1, [], result)
-      and promises.disturbs_fewest(nodes, (_, _) => 1, [], result)
-  }
+  plan_with_costs(nodes, one_per_change)
+}
 
-  plan_with_costs(nodes, (_, _) => 1)
+fn one_per_change<V>(_from: V, _to: V) -> Int {
+  claim result == 1
+
+  1
 }
 
 // Plans for the lowest total of `cost(parent's value, child's value)`, which is called once for
@@ -93,19 +88,7 @@ pub fn plan_with_costs<V: Key + Copy + Owned>(
   cost: fn(V, V) -> Int,
   other_values: [V] = [],
 ) -> Plan<V> fails Problem {
-  claim if succeeds {
-    promises.satisfies_every_leaf(nodes, result)
-      and promises.leaves_pins_alone(nodes, result)
-      and promises.keeps_or_removes_each(nodes, result)
-      and promises.adds_only_where_free(nodes, result)
-      and promises.has_true_choices(nodes, result)
-  }
-
-  claim if succeeds {
-    promises.has_true_cost(nodes, cost, other_values, result)
-      and promises.is_cheapest(nodes, cost, other_values, result)
-      and promises.disturbs_fewest(nodes, cost, other_values, result)
-  }
+  claim if succeeds { promises.are_kept(nodes, cost, other_values, result) }
 
   numbering = hierarchy.number(nodes, cost, other_values)
   tree = numbering.tree
@@ -120,6 +103,7 @@ pub fn plan_with_costs<V: Key + Copy + Owned>(
   proof edits_are_right(nodes, other_values, numbering, labels, found)
   proof chosen_is_optimum(nodes, cost, numbering, chosen, labels, found)
   proof optimum_is_best(nodes, cost, other_values, numbering, found)
+  proof alternatives_are_right(nodes, cost, other_values, numbering, chosen.values, tied, found)
   found
 }
 
@@ -134,13 +118,21 @@ fn write_plan<V: Key + Copy + Owned>(
   proved require hierarchy.is_copy(nodes, numbering)
   proved require placement.is_valid(numbering.tree, chosen),
     placement.has_no_repeats(numbering.tree, chosen)
+  proved require tied.size == nodes.size,
+    every id, row in tied { row.size == numbering.tree.nodes[id].allowed.size }
   spec labels = translation.labels_for(numbering, chosen.values)
   claim result.cost == cost and describes(nodes, labels, result, nodes.size)
+  claim every at, choice in result.choices {
+    lists_ties_at(numbering, chosen.values, tied, at, choice)
+  }
 
   hierarchy.Numbering { tree, ids, values, .. } = numbering
   var found = Plan<V> { cost }
   for position, node in nodes {
     invariant found.cost == cost and describes(nodes, labels, found, position)
+    invariant every at, choice in found.choices {
+      lists_ties_at(numbering, chosen.values, tied, at, choice)
+    }
 
     proof translation.node_agrees(nodes, numbering, labels, chosen.values, position)
     id = ids[position]
@@ -170,16 +162,24 @@ fn Plan.add_edits<V: Key + Copy + Owned>(edit self, node: Node<V>, wanted: V?) {
 }
 
 // Lists all of a node's ties but the one that was chosen.
-fn alternatives_to<V: Copy + Owned>(
+fn alternatives_to<V: Equal + Copy + Owned>(
   chosen: ValueId,
   chosen_is_declared: Bool,
   allowed: [ValueId],
   row: [ties.Ways],
   values: [V],
 ) -> List<Alternative<V>> {
+  proved require row.size == allowed.size, every value in allowed { value < values.size }
+  proved require allowed.all_distinct(value => value), values.all_distinct(value => value)
+  claim lists_row(chosen, chosen_is_declared, allowed, row, values, result, 2 * row.size)
+
   var found = List<Alternative<V>>()
   for slot, value in allowed {
-    for is_declared in [false, true] {
+    invariant lists_row(chosen, chosen_is_declared, allowed, row, values, found, 2 * slot)
+
+    for way, is_declared in [false, true] {
+      invariant lists_row(chosen, chosen_is_declared, allowed, row, values, found, 2 * slot + way)
+
       extra_removals = row[slot].extra(is_declared) else continue
       if value == chosen and is_declared == chosen_is_declared { continue }
       found.push(Alternative { value: values[value], is_declared, extra_removals })

@@ -6,7 +6,25 @@ import ./labeling {
   accepts, additions, declares_today, existing_of, is_declared, is_valid, parent_of, removals,
   total_cost,
 }
-import ./overrides { Declaration, Plan }
+import ./overrides { Alternative, Choice, Declaration, Plan }
+
+pub spec fn are_kept<V: Equal>(
+  nodes: [Node<V>],
+  cost: fn(V, V) -> Int,
+  other_values: [V],
+  plan: Plan<V>,
+) -> Bool {
+  satisfies_every_leaf(nodes, plan)
+    and leaves_pins_alone(nodes, plan)
+    and keeps_or_removes_each(nodes, plan)
+    and adds_only_where_free(nodes, plan)
+    and has_true_choices(nodes, plan)
+    and has_true_cost(nodes, cost, other_values, plan)
+    and is_cheapest(nodes, cost, other_values, plan)
+    and disturbs_fewest(nodes, cost, other_values, plan)
+    and misses_no_tie(nodes, cost, other_values, plan)
+    and lists_only_ties(nodes, cost, other_values, plan)
+}
 
 // What the node declares once the caller has applied `remove` and then `add`.
 pub spec fn declared_after<V: Equal>(node: Node<V>, plan: Plan<V>) -> V? {
@@ -96,6 +114,16 @@ pub spec fn is_cheapest<V: Equal>(
   }
 }
 
+pub spec fn is_as_cheap<V: Equal>(
+  nodes: [Node<V>],
+  cost: fn(V, V) -> Int,
+  other_values: [V],
+  plan: Plan<V>,
+  rival: [V],
+) -> Bool {
+  is_valid(nodes, other_values, rival) and total_cost(nodes, cost, rival) == plan.cost
+}
+
 // Rule 4. No equally cheap labeling removes fewer declarations, or removes as few and adds fewer.
 pub spec fn disturbs_fewest<V: Equal>(
   nodes: [Node<V>],
@@ -104,9 +132,79 @@ pub spec fn disturbs_fewest<V: Equal>(
   plan: Plan<V>,
 ) -> Bool {
   every rival: List<V> {
-    if is_valid(nodes, other_values, rival) and total_cost(nodes, cost, rival) == plan.cost {
+    if is_as_cheap(nodes, cost, other_values, plan, rival) {
       plan.remove.size < removals(nodes, rival)
         or (plan.remove.size == removals(nodes, rival) and plan.add.size <= additions(nodes, rival))
     }
   }
+}
+
+// Rule 5. Whatever an equally cheap labeling does at a node, the plan offers it there.
+pub spec fn misses_no_tie<V: Equal>(
+  nodes: [Node<V>],
+  cost: fn(V, V) -> Int,
+  other_values: [V],
+  plan: Plan<V>,
+) -> Bool {
+  every rival: List<V> {
+    every at in 0..nodes.size {
+      if is_as_cheap(nodes, cost, other_values, plan, rival) { offers(nodes, plan, at, rival) }
+    }
+  }
+}
+
+// The rival does what the plan does at this node, or else takes an alternative, and then removes at
+// least as many more declarations as that says.
+pub spec fn offers<V: Equal>(nodes: [Node<V>], plan: Plan<V>, at: Int, rival: [V]) -> Bool {
+  choice = plan.choices.get(at) else return false
+  does(nodes, rival, at, choice.value, choice.is_declared) or any it in choice.alternatives {
+    does(nodes, rival, at, it.value, it.is_declared)
+      and removals(nodes, rival) >= plan.remove.size + it.extra_removals
+  }
+}
+
+pub spec fn does<V: Equal>(
+  nodes: [Node<V>],
+  labels: [V],
+  at: Int,
+  value: V,
+  declares: Bool,
+) -> Bool {
+  labels.get(at) == value and is_declared(nodes, labels, at) == declares
+}
+
+// Rule 5. Each alternative is real, and differs from the choice and from the others.
+pub spec fn lists_only_ties<V: Equal>(
+  nodes: [Node<V>],
+  cost: fn(V, V) -> Int,
+  other_values: [V],
+  plan: Plan<V>,
+) -> Bool {
+  every at, choice in plan.choices {
+    has_no_repeats(choice)
+      and every it in choice.alternatives { is_real(nodes, cost, other_values, plan, at, it) }
+  }
+}
+
+// An equally cheap labeling takes the alternative, with exactly the extra removals that it says.
+pub spec fn is_real<V: Equal>(
+  nodes: [Node<V>],
+  cost: fn(V, V) -> Int,
+  other_values: [V],
+  plan: Plan<V>,
+  at: Int,
+  it: Alternative<V>,
+) -> Bool {
+  any rival: List<V> {
+    is_as_cheap(nodes, cost, other_values, plan, rival)
+      and does(nodes, rival, at, it.value, it.is_declared)
+      and removals(nodes, rival) == plan.remove.size + it.extra_removals
+  }
+}
+
+pub spec fn has_no_repeats<V: Equal>(choice: Choice<V>) -> Bool {
+  choice.alternatives.all_distinct(it => (it.value, it.is_declared))
+    and every it in choice.alternatives {
+      it.value != choice.value or it.is_declared != choice.is_declared
+    }
 }

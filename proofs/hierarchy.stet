@@ -48,6 +48,7 @@ pub spec fn is_copy_of_node<V: Equal>(
     } else {
       node.existing is :nothing
     })
+    and numbered_node.allowed.all_distinct(id => id)
     and (every id in numbered_node.allowed { id < values.size })
     and (every id, value in values { numbered_node.allowed.has(id) == may_have(node, value) })
 }
