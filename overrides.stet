@@ -53,6 +53,9 @@ pub fn group<V>(
   take parent: Text? = none,
   take existing: Existing<V> = :nothing,
 ) -> Node<V> {
+  claim result.name == old name and result.parent == old parent
+  claim result.accepts is none and identical(result.existing, old existing)
+
   Node { name, parent, accepts: none, existing }
 }
 
@@ -63,6 +66,9 @@ pub fn leaf<V>(
   take accepts: List<V>,
   take existing: Existing<V> = :nothing,
 ) -> Node<V> {
+  claim result.name == old name and result.parent == old parent
+  claim identical(result.accepts, some(old accepts)) and identical(result.existing, old existing)
+
   Node { name, parent, accepts, existing }
 }
 

@@ -1,16 +1,81 @@
-// The package's laws, for every tree and every rival placement. This file is only here for its
-// proofs, and the package's users can't import it.
+// The package's laws. This file is only here for its proofs, and the package's users can't import
+// it.
 
+import ./hierarchy { Node }
 import ./optimum
+import ./overrides { Plan }
 import ./placement { Placement, additions, has_no_repeats, is_valid, removals, total_cost }
+import ./promises
 import ./sankoff
 import ./ties { Ties }
 import ./tree { NodeId, Tree }
 
+// A claim on a generic function is only proved for the types and the closures that it's given. A
+// table can stand for any cost function, so these two prove the promises for all of them.
+pub fn plan_ints(
+  nodes: [Node<Int>],
+  costs: Map<(Int, Int), Int>,
+  other_values: [Int],
+) -> Plan<Int> {
+  claim if succeeds {
+    promises.are_kept(nodes, (from, to) => cost_in(costs, from, to), other_values, result)
+  }
+
+  overrides.plan_with_costs(nodes, (from, to) => cost_in(costs, from, to), other_values)
+}
+
+pub fn plan_texts(
+  nodes: [Node<Text>],
+  costs: Map<(Text, Text), Int>,
+  other_values: [Text],
+) -> Plan<Text> {
+  claim if succeeds {
+    promises.are_kept(nodes, (from, to) => cost_in(costs, from, to), other_values, result)
+  }
+
+  overrides.plan_with_costs(nodes, (from, to) => cost_in(costs, from, to), other_values)
+}
+
+fn cost_in<V: Key + Copy>(costs: Map<(V, V), Int>, from: V, to: V) -> Int {
+  costs.get((from, to)) else 0
+}
+
+pub fn plan_fewest_texts(nodes: [Node<Text>]) -> Plan<Text> { overrides.plan(nodes) }
+
+// A choice is called forced exactly when every cheapest labeling makes it.
+pub proof fn forced_means_no_other_way(
+  nodes: [Node<Int>],
+  cost: fn(Int, Int) -> Int,
+  other_values: [Int],
+  plan: Plan<Int>,
+  at: Int,
+) {
+  require promises.are_kept(nodes, cost, other_values, plan), 0 <= at < plan.choices.size
+
+  spec choice = plan.choices[at]
+  claim choice.is_forced() == every rival: List<Int> {
+    if promises.is_as_cheap(nodes, cost, other_values, plan, rival) {
+      promises.does(nodes, rival, at, choice.value, choice.is_declared)
+    }
+  }
+
+  claim choice.is_value_forced() == every rival: List<Int> {
+    if promises.is_as_cheap(nodes, cost, other_values, plan, rival) {
+      rival.get(at) == choice.value
+    }
+  }
+
+  prove if choice.alternatives.size > 0 {
+    promises.is_real(nodes, cost, other_values, plan, at, choice.alternatives[0])
+  }
+}
+
+// The rest are about the search on a numbered tree, so they hold whatever the type of the values.
 pub fn no_rival_is_better(tree: Tree, rival: Placement) -> Placement {
   proved require is_valid(tree, rival)
   spec is_as_cheap = total_cost(tree, rival.values) == total_cost(tree, result.values)
 
+  claim is_valid(tree, result) and has_no_repeats(tree, result)
   claim total_cost(tree, result.values) <= total_cost(tree, rival.values)
   claim if is_as_cheap and has_no_repeats(tree, rival) {
     removals(tree, result) <= removals(tree, rival)
