@@ -3,7 +3,8 @@
 
 part proofs/hierarchy
 
-import ./labeling { declares_today, is_in_play, may_have, mentions, parent_of }
+import ./labeling { accepts, declares_today, is_in_play, may_have, mentions, parent_of }
+import ./refusals { ancestor, is_own_ancestor, is_repeated, lacks_its_parent }
 import ./tree as numbered { Cost, NodeId, Tree, ValueId }
 
 // What a node declares today. A plan may remove a declaration unless it's pinned.
@@ -60,6 +61,7 @@ pub fn number<V: Key + Copy>(
   other_values: [V],
 ) -> Numbering<V> fails Problem {
   claim if succeeds { is_faithful(nodes, cost, other_values, result) }
+  claim if fails problem { refusals.is_true(nodes, cost, other_values, problem) }
 
   parents = parent_positions(nodes)
   order = parents_first(nodes, parents)
@@ -73,11 +75,18 @@ pub fn number<V: Key + Copy>(
   prove are_inverses(ids, order, nodes.size)
 
   values = values_in_play(nodes, other_values)
+  prove are_in_play(nodes, other_values, listed(values))
   tree_nodes = order.map(position => {
     number_node(nodes[position], parents[position].map(parent => ids[parent]), values)
   })
 
   value_list = values.keys()
+  prove value_list == listed(values) and value_list.all_distinct(value => value)
+  prove every at, node in nodes {
+    is_copy_of_node(node, tree_nodes[ids[at]], value_list)
+      and tree_nodes[ids[at]].parent == parents[at].map(parent => ids[parent])
+  }
+
   Numbering {
     tree: Tree { nodes: tree_nodes, costs: cost_table(value_list, cost) },
     ids,
@@ -95,6 +104,12 @@ fn parent_positions<V>(nodes: [Node<V>]) -> List<Size?> fails Problem {
     every at, parent in result {
       parent == parent_of(nodes, at) and (parent is none) == (nodes[at].parent is none)
     }
+  }
+
+  claim if fails problem {
+    (problem is :duplicate_name(name) and is_repeated(nodes, name))
+      or (problem is :unknown_parent(orphan)
+        and any node in nodes { node.name == orphan and lacks_its_parent(nodes, node) })
   }
 
   var names = Set<Str>()
@@ -117,13 +132,18 @@ type Visit = not_yet | on_path | placed
 // Orders the positions so that each parent comes before its children. From each node it climbs to
 // one that's already placed, and then places the path that it climbed, from the top down.
 fn parents_first<V>(nodes: [Node<V>], parents: [Size?]) -> List<Size> fails Problem {
-  proved require parents.size == nodes.size
+  proved require parents.size == nodes.size,
+    every at, parent in parents { parent == parent_of(nodes, at) }
   claim terminates
   claim if succeeds {
     is_top_down(result, parents) and every at in 0..nodes.size { result.has(at) }
   }
 
   claim if succeeds { result.size == nodes.size }
+  claim if fails problem {
+    problem is :cycle(name)
+      and any at, node in nodes { node.name == name and is_own_ancestor(nodes, at) }
+  }
 
   var order = List<Size>(), path = List<Size>(), visits = List.filled(nodes.size, Visit.not_yet)
   for start in 0..nodes.size {
@@ -147,6 +167,7 @@ fn parents_first<V>(nodes: [Node<V>], parents: [Size?]) -> List<Size> fails Prob
         parents[at] == if step + 1 < path.size { some(path[step + 1]) } else { next }
       }
 
+      proof if visits[position] == :on_path { path_is_a_cycle(nodes, path, position) }
       if visits[position] == :on_path { fail :cycle(nodes[position].name) }
       visits[position] = :on_path
       path.push(position)
@@ -198,25 +219,40 @@ fn values_in_play<V: Key + Copy>(nodes: [Node<V>], other_values: [V]) -> Set<V> 
 fn number_node<V: Key + Copy>(node: Node<V>, parent: NodeId?, values: Set<V>) -> numbered.Node
     fails Problem {
   claim if succeeds {
-    result.parent == parent and is_copy_of_node(node, result, values.items().map(item => item.key))
+    result.parent == parent and is_copy_of_node(node, result, listed(values))
   }
 
-  var allowed = if node.accepts is some(accepted) {
+  claim if fails problem { is_true_of_node(node, listed(values), problem) }
+
+  var allowed = accepted_ids(node, values)
+  existing = node.existing.value().map(value => id_of(value, values))
+  is_pinned = node.existing is :pinned(_)
+  if is_pinned {
+    prove if existing is some(pin) and accepts(node, listed(values)[pin]) { allowed.has(pin) }
+    allowed.retain(value => existing == value)
+    if allowed.is_empty() { fail :unacceptable_pin(node.name) }
+  }
+
+  numbered.Node { parent, allowed, existing, is_pinned }
+}
+
+fn accepted_ids<V: Key + Copy>(node: Node<V>, values: Set<V>) -> List<ValueId> fails Problem {
+  claim if succeeds {
+    not result.is_empty()
+      and result.all_distinct(id => id)
+      and (every id in result { id < values.size })
+      and every id, value in listed(values) { result.has(id) == accepts(node, value) }
+  }
+
+  claim if fails problem { is_true_of_node(node, listed(values), problem) }
+
+  if node.accepts is some(accepted) {
     if accepted.is_empty() { fail :accepts_nothing(node.name) }
     Set.of(accepted.map(value => id_of(value, values))).into_list()
   } else {
     if values.is_empty() { fail :no_values }
     List<ValueId>.filled_by(values.size, id => id)
   }
-
-  existing = node.existing.value().map(value => id_of(value, values))
-  is_pinned = node.existing is :pinned(_)
-  if is_pinned {
-    allowed.retain(value => existing == value)
-    if allowed.is_empty() { fail :unacceptable_pin(node.name) }
-  }
-
-  numbered.Node { parent, allowed, existing, is_pinned }
 }
 
 fn id_of<V: Key>(value: V, values: Set<V>) -> ValueId {
@@ -226,6 +262,11 @@ fn id_of<V: Key>(value: V, values: Set<V>) -> ValueId {
 // Keeping a value isn't a change, so `cost` is only asked about values that differ.
 fn cost_table<V>(values: [V], cost: fn(V, V) -> Int) -> List<List<Cost>> fails Problem {
   claim if succeeds { has_costs(result, values, cost) }
+  claim if fails problem {
+    problem is :negative_cost(amount) and amount < 0 and any from in 0..values.size {
+      any to in 0..values.size { from != to and cost(values[from], values[to]) == amount }
+    }
+  }
 
   List.filled_by(values.size, from => {
     List<Cost>.filled_by(values.size, to => {

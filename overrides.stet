@@ -11,6 +11,7 @@ import ./labeling
 import ./optimum
 import ./placement
 import ./promises
+import ./refusals
 import ./sankoff
 import ./ties
 import ./translation
@@ -76,6 +77,8 @@ pub fn leaf<V>(
 pub fn plan<V: Key + Copy + Owned>(nodes: [Node<V>]) -> Plan<V> fails Problem {
   claim terminates
   claim if succeeds { promises.are_kept(nodes, one_per_change, [], result) }
+  claim if succeeds { refusals.is_well_formed(nodes, one_per_change, []) }
+  claim if fails problem { refusals.is_true(nodes, one_per_change, [], problem) }
 
   plan_with_costs(nodes, one_per_change)
 }
@@ -95,19 +98,32 @@ pub fn plan_with_costs<V: Key + Copy + Owned>(
   other_values: [V] = [],
 ) -> Plan<V> fails Problem {
   claim if succeeds { promises.are_kept(nodes, cost, other_values, result) }
+  claim if succeeds { refusals.is_well_formed(nodes, cost, other_values) }
+  claim if fails problem { refusals.is_true(nodes, cost, other_values, problem) }
 
   numbering = hierarchy.number(nodes, cost, other_values)
   tree = numbering.tree
   below = sankoff.score_subtrees(tree)
   chosen = sankoff.best_placement(tree, below)
   tied = ties.find_ties(tree, below)
+
+  proof {
+    hierarchy.numbered_is_well_formed(nodes, cost, other_values, numbering)
+    optimum.nothing_is_lost(tree, chosen.values, nodes.size)
+    optimum.score_is_optimum_plus_losses(tree, chosen)
+    prove placement.total_cost(tree, chosen.values) >= 0
+    if optimum.optimum(tree).cost > Int.max_value() {
+      too_large_for_all(nodes, cost, other_values, numbering)
+    }
+  }
+
   total = Int.of(sankoff.score_values(tree, chosen.values).cost) else fail :cost_too_large
 
   proof translation.labels_are_valid(nodes, other_values, numbering, chosen.values)
   spec labels = translation.labels_for(numbering, chosen.values)
   found = write_plan(nodes, numbering, chosen, tied, total)
   proof edits_are_right(nodes, other_values, numbering, labels, found)
-  proof chosen_is_optimum(nodes, cost, numbering, chosen, labels, found)
+  proof chosen_is_optimum(nodes, cost, numbering, chosen.values, labels, found)
   proof optimum_is_best(nodes, cost, other_values, numbering, found)
   proof alternatives_are_right(nodes, cost, other_values, numbering, chosen.values, tied, found)
   found

@@ -6,6 +6,7 @@ import ./optimum
 import ./overrides { Plan }
 import ./placement { Placement, additions, has_no_repeats, is_valid, removals, total_cost }
 import ./promises
+import ./refusals
 import ./sankoff
 import ./ties { Ties }
 import ./tree { NodeId, Tree }
@@ -21,6 +22,10 @@ pub fn plan_ints(
     promises.are_kept(nodes, (from, to) => cost_in(costs, from, to), other_values, result)
   }
 
+  claim if fails problem {
+    refusals.is_true(nodes, (from, to) => cost_in(costs, from, to), other_values, problem)
+  }
+
   overrides.plan_with_costs(nodes, (from, to) => cost_in(costs, from, to), other_values)
 }
 
@@ -31,6 +36,10 @@ pub fn plan_texts(
 ) -> Plan<Text> {
   claim if succeeds {
     promises.are_kept(nodes, (from, to) => cost_in(costs, from, to), other_values, result)
+  }
+
+  claim if fails problem {
+    refusals.is_true(nodes, (from, to) => cost_in(costs, from, to), other_values, problem)
   }
 
   overrides.plan_with_costs(nodes, (from, to) => cost_in(costs, from, to), other_values)

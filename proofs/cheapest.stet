@@ -23,7 +23,7 @@ proof fn chosen_is_optimum<V: Equal>(
   nodes: [Node<V>],
   cost: fn(V, V) -> Int,
   numbering: hierarchy.Numbering<V>,
-  chosen: placement.Placement,
+  chosen: [ValueId],
   labels: [V],
   found: Plan<V>,
 ) {
@@ -31,16 +31,13 @@ proof fn chosen_is_optimum<V: Equal>(
 
   require hierarchy.is_copy(nodes, numbering),
     hierarchy.has_costs(tree.costs, numbering.values, cost)
-  require placement.is_valid(tree, chosen), translation.agree(numbering, labels, chosen.values)
-  require every id in 0..nodes.size { optimum.loss(tree, chosen.values, id) == optimum.Total {} }
-  require describes(nodes, labels, found, nodes.size),
-    found.cost == placement.total_cost(tree, chosen.values)
+  require translation.agree(numbering, labels, chosen), describes(nodes, labels, found, nodes.size)
+  require optimum.lost(tree, chosen, nodes.size) == optimum.Total {},
+    found.cost == optimum.optimum(tree).cost
 
   claim is_optimum(numbering, found) and found.cost == labeling.total_cost(nodes, cost, labels)
 
-  optimum.nothing_is_lost(tree, chosen.values, nodes.size)
-  optimum.score_is_optimum_plus_losses(tree, chosen)
-  translation.scores_agree(nodes, cost, numbering, labels, chosen.values)
+  translation.scores_agree(nodes, cost, numbering, labels, chosen)
   listing_sizes(nodes, labels, nodes.size)
 }
 
@@ -58,6 +55,25 @@ proof fn optimum_is_best<V: Equal>(
   prove every rival: List<V> {
     if labeling.is_valid(nodes, other_values, rival) {
       optimum.at_most(optimum.optimum(numbering.tree), translation.score_of(nodes, cost, rival))
+    }
+  } by {
+    translation.no_labeling_beats_the_optimum(nodes, cost, other_values, numbering, rival)
+  }
+}
+
+proof fn too_large_for_all<V: Equal>(
+  nodes: [Node<V>],
+  cost: fn(V, V) -> Int,
+  other_values: [V],
+  numbering: hierarchy.Numbering<V>,
+) {
+  require hierarchy.is_faithful(nodes, cost, other_values, numbering)
+  require optimum.optimum(numbering.tree).cost > Int.max_value()
+  claim refusals.is_true(nodes, cost, other_values, :cost_too_large)
+
+  prove every rival: List<V> {
+    if labeling.is_valid(nodes, other_values, rival) {
+      labeling.total_cost(nodes, cost, rival) > Int.max_value()
     }
   } by {
     translation.no_labeling_beats_the_optimum(nodes, cost, other_values, numbering, rival)

@@ -53,6 +53,18 @@ pub spec fn is_copy_of_node<V: Equal>(
     and (every id, value in values { numbered_node.allowed.has(id) == may_have(node, value) })
 }
 
+spec fn listed<V: Key>(values: Set<V>) -> [V] { values.items().map(item => item.key) }
+
+spec fn is_true_of_node<V: Equal>(node: Node<V>, values: [V], problem: Problem) -> Bool {
+  match problem {
+    :accepts_nothing(name) => name == node.name and node.accepts is some([])
+    :unacceptable_pin(name) =>
+      name == node.name and node.existing is :pinned(pin) and not accepts(node, pin)
+    :no_values => values.is_empty()
+    else => false
+  }
+}
+
 pub spec fn are_in_play<V: Equal>(nodes: [Node<V>], other_values: [V], values: [V]) -> Bool {
   every value: V { values.has(value) == is_in_play(nodes, other_values, value) }
 }
@@ -72,5 +84,55 @@ spec fn is_top_down(order: [Size], parents: [Size?]) -> Bool {
       and if parents[at] is some(parent) {
         any earlier in 0..rank { order[earlier] == parent }
       }
+  }
+}
+
+// Each node on the path is the parent of the one before, and the last one's parent is on it too.
+proof fn path_is_a_cycle<V>(nodes: [Node<V>], path: [Size], back_to: Size) {
+  require path.has(back_to), path.size <= 1 << 48
+  require every step, at in path { parent_of(nodes, at) == (path.get(step + 1) else back_to) }
+  claim is_own_ancestor(nodes, back_to)
+
+  if path.find(back_to) is some(first) {
+    prove every steps in 0..path.size - first {
+      ancestor(nodes, back_to, steps) == path[first + steps]
+    }
+
+    prove ancestor(nodes, back_to, path.size - first - 1) == path[path.size - 1]
+    prove ancestor(nodes, back_to, path.size - first) == back_to
+  }
+}
+
+proof fn ancestors_come_first<V: Equal>(
+  nodes: [Node<V>],
+  numbering: Numbering<V>,
+  at: Int,
+  steps: Int,
+) {
+  require is_copy(nodes, numbering), 0 <= at < nodes.size, steps >= 0
+  claim if ancestor(nodes, at, steps) is some(above) {
+    0 <= above < nodes.size and numbering.ids[above] + steps <= numbering.ids[at]
+  }
+
+  decreases steps
+
+  if steps > 0 { ancestors_come_first(nodes, numbering, at, steps - 1) }
+}
+
+pub proof fn numbered_is_well_formed<V: Equal>(
+  nodes: [Node<V>],
+  cost: fn(V, V) -> Int,
+  other_values: [V],
+  numbering: Numbering<V>,
+) {
+  require is_faithful(nodes, cost, other_values, numbering)
+  claim refusals.is_well_formed(nodes, cost, other_values)
+
+  prove every at in 0..nodes.size {
+    every steps: Int {
+      if steps > 0 { ancestor(nodes, at, steps) != at }
+    }
+  } by {
+    ancestors_come_first(nodes, numbering, at, steps)
   }
 }
