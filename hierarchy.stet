@@ -60,6 +60,7 @@ pub fn number<V: Key + Copy>(
   cost: fn(V, V) -> Int,
   other_values: [V],
 ) -> Numbering<V> fails Problem {
+  claim never panics  // Unless `cost` does.
   claim if succeeds { is_faithful(nodes, cost, other_values, result) }
   claim if fails problem { refusals.is_true(nodes, cost, other_values, problem) }
 
@@ -87,8 +88,14 @@ pub fn number<V: Key + Copy>(
       and tree_nodes[ids[at]].parent == parents[at].map(parent => ids[parent])
   }
 
+  costs = cost_table(value_list, cost)
+  prove every id, node in tree_nodes {
+    is_copy_of_node(nodes[order[id]], node, value_list)
+      and if node.parent is some(parent) { parent < id }
+  }
+
   Numbering {
-    tree: Tree { nodes: tree_nodes, costs: cost_table(value_list, cost) },
+    tree: Tree { nodes: tree_nodes, costs },
     ids,
     values: value_list,
     order: proof_only(order),
@@ -96,6 +103,7 @@ pub fn number<V: Key + Copy>(
 }
 
 fn parent_positions<V>(nodes: [Node<V>]) -> List<Size?> fails Problem {
+  claim never panics
   claim if succeeds {
     nodes.all_distinct(node => node.name) and result.size == nodes.size
   }
@@ -135,6 +143,7 @@ fn parents_first<V>(nodes: [Node<V>], parents: [Size?]) -> List<Size> fails Prob
   proved require parents.size == nodes.size,
     every at, parent in parents { parent == parent_of(nodes, at) }
   claim terminates
+  claim never panics
   claim if succeeds {
     is_top_down(result, parents) and every at in 0..nodes.size { result.has(at) }
   }
@@ -218,6 +227,11 @@ fn values_in_play<V: Key + Copy>(nodes: [Node<V>], other_values: [V]) -> Set<V> 
 
 fn number_node<V: Key + Copy>(node: Node<V>, parent: NodeId?, values: Set<V>) -> numbered.Node
     fails Problem {
+  proved require every value: V {
+    if mentions(node, value) { values.has(value) }
+  }
+
+  claim never panics
   claim if succeeds {
     result.parent == parent and is_copy_of_node(node, result, listed(values))
   }
@@ -237,6 +251,11 @@ fn number_node<V: Key + Copy>(node: Node<V>, parent: NodeId?, values: Set<V>) ->
 }
 
 fn accepted_ids<V: Key + Copy>(node: Node<V>, values: Set<V>) -> List<ValueId> fails Problem {
+  proved require every value: V {
+    if mentions(node, value) { values.has(value) }
+  }
+
+  claim never panics
   claim if succeeds {
     not result.is_empty()
       and result.all_distinct(id => id)

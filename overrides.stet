@@ -76,6 +76,7 @@ pub fn leaf<V>(
 // Plans for the fewest overrides: every change of value between a parent and a child costs 1.
 pub fn plan<V: Key + Copy + Owned>(nodes: [Node<V>]) -> Plan<V> fails Problem {
   claim terminates
+  claim never panics
   claim if succeeds { promises.are_kept(nodes, one_per_change, [], result) }
   claim if succeeds { refusals.is_well_formed(nodes, one_per_change, []) }
   claim if fails problem { refusals.is_true(nodes, one_per_change, [], problem) }
@@ -97,6 +98,7 @@ pub fn plan_with_costs<V: Key + Copy + Owned>(
   cost: fn(V, V) -> Int,
   other_values: [V] = [],
 ) -> Plan<V> fails Problem {
+  claim never panics  // Unless `cost` does.
   claim if succeeds { promises.are_kept(nodes, cost, other_values, result) }
   claim if succeeds { refusals.is_well_formed(nodes, cost, other_values) }
   claim if fails problem { refusals.is_true(nodes, cost, other_values, problem) }
@@ -143,6 +145,7 @@ fn write_plan<V: Key + Copy + Owned>(
   proved require tied.size == nodes.size,
     every id, row in tied { row.size == numbering.tree.nodes[id].allowed.size }
   spec labels = translation.labels_for(numbering, chosen.values)
+  claim never panics
   claim result.cost == cost and describes(nodes, labels, result, nodes.size)
   claim every at, choice in result.choices {
     lists_ties_at(numbering, chosen.values, tied, at, choice)

@@ -6,25 +6,20 @@ import ./optimum
 import ./overrides { Plan }
 import ./placement { Placement, additions, has_no_repeats, is_valid, removals, total_cost }
 import ./promises
-import ./refusals
 import ./sankoff
 import ./ties { Ties }
 import ./tree { NodeId, Tree }
 
 // A claim on a generic function is only proved for the types and the closures that it's given. A
-// table can stand for any cost function, so these two prove the promises for all of them.
+// table can stand for any cost function, so these two calls have the claims of `plan_with_costs`
+// proved for all of them.
 pub fn plan_ints(
   nodes: [Node<Int>],
   costs: Map<(Int, Int), Int>,
   other_values: [Int],
 ) -> Plan<Int> {
-  claim if succeeds {
-    promises.are_kept(nodes, (from, to) => cost_in(costs, from, to), other_values, result)
-  }
-
-  claim if fails problem {
-    refusals.is_true(nodes, (from, to) => cost_in(costs, from, to), other_values, problem)
-  }
+  claim terminates
+  claim never panics
 
   overrides.plan_with_costs(nodes, (from, to) => cost_in(costs, from, to), other_values)
 }
@@ -34,13 +29,8 @@ pub fn plan_texts(
   costs: Map<(Text, Text), Int>,
   other_values: [Text],
 ) -> Plan<Text> {
-  claim if succeeds {
-    promises.are_kept(nodes, (from, to) => cost_in(costs, from, to), other_values, result)
-  }
-
-  claim if fails problem {
-    refusals.is_true(nodes, (from, to) => cost_in(costs, from, to), other_values, problem)
-  }
+  claim terminates
+  claim never panics
 
   overrides.plan_with_costs(nodes, (from, to) => cost_in(costs, from, to), other_values)
 }

@@ -1,8 +1,9 @@
 // Sankoff's method. One pass up the tree works out the best that each subtree can do for each value
 // of its top, and one pass down picks the values.
 
+import ./bounds
 import ./optimum { Total, exact }
-import ./placement { Placement, has_no_repeats, is_valid, total_cost }
+import ./placement { Placement, has_no_repeats, is_allowed, is_valid, total_cost }
 import ./tree { NodeId, Score, Tree, ValueId }
 
 // `below[id][slot]` is the best score of everything under a node, given that the node has the value
@@ -24,6 +25,7 @@ pub spec fn is_scored(tree: Tree, below: Below) -> Bool {
 }
 
 pub fn score_subtrees(tree: Tree) -> Below {
+  claim never panics
   claim is_scored(tree, result)
 
   var below = tree.nodes.map(node => List.filled(node.allowed.size, Score {}))
@@ -38,6 +40,7 @@ pub fn score_subtrees(tree: Tree) -> Below {
       }
 
       best = best_pick(tree, id, below[id], inherited)
+      proof bounds.children_are_within(tree, parent, inherited, id)
       below[parent][slot] = below[parent][slot].plus(best.score)
     }
   }
@@ -49,11 +52,14 @@ pub fn score_subtrees(tree: Tree) -> Below {
 // `row` is the node's row of Below.
 pub fn best_pick(tree: Tree, id: NodeId, row: [Score], inherited: ValueId?) -> Pick {
   proved require is_row(tree, id, row, id + 1)
+  proved require if inherited is some(value) { value < tree.costs.size }
+  claim never panics
   claim tree.nodes[id].allowed.has(result.value)
   claim exact(result.score) == optimum.best(tree, id, inherited)
   claim exact(result.score) == optimum.subtree(tree, id, inherited, result.value)
 
   allowed = tree.nodes[id].allowed
+  proof bounds.children_are_within(tree, id, allowed[0], id + 1)
   var best = Pick {
     value: allowed[0],
     score: tree.score_at(id, inherited, allowed[0]).plus(row[0]),
@@ -62,6 +68,7 @@ pub fn best_pick(tree: Tree, id: NodeId, row: [Score], inherited: ValueId?) -> P
   for slot in 1..allowed.size {
     invariant exact(best.score) == optimum.best_among(tree, id, inherited, slot)
 
+    proof bounds.children_are_within(tree, id, allowed[slot], id + 1)
     score = tree.score_at(id, inherited, allowed[slot]).plus(row[slot])
     if score.beats(best.score) { best = Pick { value: allowed[slot], score } }
   }
@@ -71,6 +78,7 @@ pub fn best_pick(tree: Tree, id: NodeId, row: [Score], inherited: ValueId?) -> P
 
 pub fn best_placement(tree: Tree, below: Below) -> Placement {
   proved require is_scored(tree, below)
+  claim never panics
   claim is_valid(tree, result) and has_no_repeats(tree, result)
   claim every id in 0..tree.nodes.size { optimum.loss(tree, result.values, id) == Total {} }
 
@@ -86,10 +94,14 @@ pub fn best_placement(tree: Tree, below: Below) -> Placement {
 }
 
 pub fn score_values(tree: Tree, values: [ValueId]) -> Score {
+  proved require values.size == tree.nodes.size, is_allowed(tree, values)
+  claim never panics
   claim result.cost == total_cost(tree, values)
 
   var score = Score {}
   for id, node in tree.nodes {
+    invariant bounds.is_within(exact(score), id)
+
     score = score.plus(tree.score_at(id, node.parent.map(parent => values[parent]), values[id]))
   }
 

@@ -4,6 +4,7 @@
 
 part proofs/ties
 
+import ./bounds
 import ./completion { completed, is_start }
 import ./optimum
 import ./placement { inherited_at, is_allowed }
@@ -76,6 +77,7 @@ pub spec fn follows_parent(tree: Tree, ties: Ties, id: Int) -> Bool {
 
 pub fn find_ties(tree: Tree, below: Below) -> Ties {
   proved require sankoff.is_scored(tree, below)
+  claim never panics
   claim every id in 0..tree.nodes.size { follows_parent(tree, result, id) }
   claim result.size == tree.nodes.size and every id, row in result { is_real_row(tree, id, row) }
 
@@ -127,6 +129,8 @@ fn mark_cheapest(
 ) {
   proved require sankoff.is_row(tree, id, scores, id + 1), row.size == scores.size
   proved require is_reached(tree, id, inherited, extra_above), is_real_row(tree, id, row)
+  proved require if inherited is some(value) { value < tree.costs.size }
+  claim never panics
   claim is_marked(tree, id, row, inherited, extra_above, row.size)
   claim is_real_row(tree, id, row)
   claim keeps_marks(old row, row)
@@ -137,9 +141,17 @@ fn mark_cheapest(
     invariant is_marked(tree, id, row, inherited, extra_above, slot) and keeps_marks(old row, row)
     invariant is_real_row(tree, id, row)
 
+    proof bounds.children_are_within(tree, id, value, id + 1)
     score = tree.score_at(id, inherited, value).plus(scores[slot])
     if score.cost == best.cost {
       proof cheapest_is_real(tree, id, inherited, extra_above, value)
+      proof real_extra_is_small(
+        tree,
+        id,
+        value,
+        node.declares(inherited, value),
+        extra_above + score.removed - best.removed,
+      )
       row[slot].mark(node.declares(inherited, value), extra_above + score.removed - best.removed)
     }
   }

@@ -14,7 +14,9 @@ pub data Node { parent: NodeId?, allowed: List<ValueId>, existing: ValueId?, is_
 pub data Tree { nodes: List<Node>, costs: List<List<Cost>> }
   where every id, node in nodes {
     if node.parent is some(parent) { parent < id }
-  }
+  },
+    costs.all(row => row.size == costs.size),
+    nodes.all(node => node.allowed.all(value => value < costs.size))
 
 // What a placement, or a part of one, is judged by. The cost is wide enough for every node to pay
 // the largest Cost, which a caller may well use to mean "never".

@@ -114,3 +114,16 @@ proof fn cheapest_is_real(
     prove is_example(tree, values + [value], id, value, is_declared, extra_above + gap.removed)
   }
 }
+
+proof fn real_extra_is_small(tree: Tree, id: Int, value: ValueId, is_declared: Bool, extra: Int) {
+  require is_real(tree, id, value, is_declared, extra)
+  claim 0 <= extra <= tree.nodes.size
+
+  unfold is_real(tree, id, value, is_declared, extra)
+  prove every values: List<ValueId> {
+    if is_example(tree, values, id, value, is_declared, extra) { 0 <= extra <= tree.nodes.size }
+  } by {
+    optimum.losses_only_grow(tree, values, 0, values.size)
+    bounds.lost_removals_are_few(tree, values, values.size)
+  }
+}
