@@ -75,31 +75,19 @@ pub fn number<V: Key + Copy>(
 
   prove are_inverses(ids, order, nodes.size)
 
-  values = values_in_play(nodes, other_values)
-  prove are_in_play(nodes, other_values, listed(values))
-  tree_nodes = order.map(position => {
-    number_node(nodes[position], parents[position].map(parent => ids[parent]), values)
-  })
-
-  value_list = values.keys()
-  prove value_list == listed(values) and value_list.all_distinct(value => value)
+  parent_ids = parents.map(parent => parent.map(position => ids[position]))
+  (tree_nodes, values) = number_values(nodes, other_values, order, parent_ids)
   prove every at, node in nodes {
-    is_copy_of_node(node, tree_nodes[ids[at]], value_list)
-      and tree_nodes[ids[at]].parent == parents[at].map(parent => ids[parent])
+    is_copy_of_node(node, tree_nodes[ids[at]], values)
+      and tree_nodes[ids[at]].parent == parent_ids[at]
   }
 
-  costs = cost_table(value_list, cost)
   prove every id, node in tree_nodes {
-    is_copy_of_node(nodes[order[id]], node, value_list)
-      and if node.parent is some(parent) { parent < id }
+    if node.parent is some(parent) { parent < id }
   }
 
-  Numbering {
-    tree: Tree { nodes: tree_nodes, costs },
-    ids,
-    values: value_list,
-    order: proof_only(order),
-  }
+  costs = cost_table(values, cost)
+  Numbering { tree: Tree { nodes: tree_nodes, costs }, ids, values, order: proof_only(order) }
 }
 
 fn parent_positions<V>(nodes: [Node<V>]) -> List<Size?> fails Problem {
@@ -140,8 +128,9 @@ type Visit = not_yet | on_path | placed
 // Orders the positions so that each parent comes before its children. From each node it climbs to
 // one that's already placed, and then places the path that it climbed, from the top down.
 fn parents_first<V>(nodes: [Node<V>], parents: [Size?]) -> List<Size> fails Problem {
-  proved require parents.size == nodes.size,
-    every at, parent in parents { parent == parent_of(nodes, at) }
+  require parents.size == nodes.size,
+    parents.all(parent => if parent is some(at) { at < nodes.size })
+  spec are_true = every at, parent in parents { parent == parent_of(nodes, at) }
   claim terminates
   claim never panics
   claim if succeeds {
@@ -151,7 +140,9 @@ fn parents_first<V>(nodes: [Node<V>], parents: [Size?]) -> List<Size> fails Prob
   claim if succeeds { result.size == nodes.size }
   claim if fails problem {
     problem is :cycle(name)
-      and any at, node in nodes { node.name == name and is_own_ancestor(nodes, at) }
+      and if are_true {
+        any at, node in nodes { node.name == name and is_own_ancestor(nodes, at) }
+      }
   }
 
   var order = List<Size>(), path = List<Size>(), visits = List.filled(nodes.size, Visit.not_yet)
@@ -176,7 +167,7 @@ fn parents_first<V>(nodes: [Node<V>], parents: [Size?]) -> List<Size> fails Prob
         parents[at] == if step + 1 < path.size { some(path[step + 1]) } else { next }
       }
 
-      proof if visits[position] == :on_path { path_is_a_cycle(nodes, path, position) }
+      proof if are_true and visits[position] == :on_path { path_is_a_cycle(nodes, path, position) }
       if visits[position] == :on_path { fail :cycle(nodes[position].name) }
       visits[position] = :on_path
       path.push(position)
@@ -208,6 +199,39 @@ fn parents_first<V>(nodes: [Node<V>], parents: [Size?]) -> List<Size> fails Prob
   order
 }
 
+// Returns the nodes in the given order with numbers for their values, and the values by number.
+fn number_values<V: Key + Copy>(
+  nodes: [Node<V>],
+  other_values: [V],
+  order: [Size],
+  parent_ids: [NodeId?],
+) -> (List<numbered.Node>, List<V>) fails Problem {
+  require parent_ids.size == nodes.size, order.all(position => position < nodes.size)
+  claim never panics
+  claim if succeeds {
+    are_in_play(nodes, other_values, result.1) and result.1.all_distinct(value => value)
+  }
+
+  claim if succeeds {
+    result.0.size == order.size and every id, node in result.0 {
+      is_copy_of_node(nodes[order[id]], node, result.1) and node.parent == parent_ids[order[id]]
+    }
+  }
+
+  claim if fails problem {
+    any node in nodes {
+      is_true_of_node(node, refusals.has_no_values(nodes, other_values), problem)
+    }
+  }
+
+  values = values_in_play(nodes, other_values)
+  prove are_in_play(nodes, other_values, listed(values))
+  tree_nodes = order.map(position => number_node(nodes[position], parent_ids[position], values))
+  value_list = values.keys()
+  prove value_list == listed(values)
+  (tree_nodes, value_list)
+}
+
 fn values_in_play<V: Key + Copy>(nodes: [Node<V>], other_values: [V]) -> Set<V> {
   claim every value: V { result.has(value) == is_in_play(nodes, other_values, value) }
 
@@ -227,16 +251,11 @@ fn values_in_play<V: Key + Copy>(nodes: [Node<V>], other_values: [V]) -> Set<V> 
 
 fn number_node<V: Key + Copy>(node: Node<V>, parent: NodeId?, values: Set<V>) -> numbered.Node
     fails Problem {
-  proved require every value: V {
-    if mentions(node, value) { values.has(value) }
-  }
-
-  claim never panics
   claim if succeeds {
     result.parent == parent and is_copy_of_node(node, result, listed(values))
   }
 
-  claim if fails problem { is_true_of_node(node, listed(values), problem) }
+  claim if fails problem { is_true_of_node(node, values.is_empty(), problem) }
 
   var allowed = accepted_ids(node, values)
   existing = node.existing.value().map(value => id_of(value, values))
@@ -251,11 +270,6 @@ fn number_node<V: Key + Copy>(node: Node<V>, parent: NodeId?, values: Set<V>) ->
 }
 
 fn accepted_ids<V: Key + Copy>(node: Node<V>, values: Set<V>) -> List<ValueId> fails Problem {
-  proved require every value: V {
-    if mentions(node, value) { values.has(value) }
-  }
-
-  claim never panics
   claim if succeeds {
     not result.is_empty()
       and result.all_distinct(id => id)
@@ -263,7 +277,7 @@ fn accepted_ids<V: Key + Copy>(node: Node<V>, values: Set<V>) -> List<ValueId> f
       and every id, value in listed(values) { result.has(id) == accepts(node, value) }
   }
 
-  claim if fails problem { is_true_of_node(node, listed(values), problem) }
+  claim if fails problem { is_true_of_node(node, values.is_empty(), problem) }
 
   if node.accepts is some(accepted) {
     if accepted.is_empty() { fail :accepts_nothing(node.name) }

@@ -12,7 +12,7 @@ import ./optimum
 import ./placement
 import ./promises
 import ./refusals
-import ./sankoff
+import ./search
 import ./ties
 import ./translation
 import ./tree as numbered { ValueId }
@@ -104,30 +104,22 @@ pub fn plan_with_costs<V: Key + Copy + Owned>(
   claim if fails problem { refusals.is_true(nodes, cost, other_values, problem) }
 
   numbering = hierarchy.number(nodes, cost, other_values)
-  tree = numbering.tree
-  below = sankoff.score_subtrees(tree)
-  chosen = sankoff.best_placement(tree, below)
-  tied = ties.find_ties(tree, below)
+  search.Answer { chosen, tied, cost: lowest } = search.run(numbering.tree)
+  proof if lowest > Int.max_value() { too_large_for_all(nodes, cost, other_values, numbering) }
+  total = Int.of(lowest) else fail :cost_too_large
+  found = write_plan(nodes, numbering, chosen, tied, total)
 
   proof {
     hierarchy.numbered_is_well_formed(nodes, cost, other_values, numbering)
-    optimum.nothing_is_lost(tree, chosen.values, nodes.size)
-    optimum.score_is_optimum_plus_losses(tree, chosen)
-    prove placement.total_cost(tree, chosen.values) >= 0
-    if optimum.optimum(tree).cost > Int.max_value() {
-      too_large_for_all(nodes, cost, other_values, numbering)
-    }
+    translation.labels_are_valid(nodes, other_values, numbering, chosen.values)
+    prove is_sound_answer(nodes, numbering, chosen, tied)
+    labels = translation.labels_for(numbering, chosen.values)
+    edits_are_right(nodes, other_values, numbering, labels, found)
+    chosen_is_optimum(nodes, cost, numbering, chosen.values, labels, found)
+    optimum_is_best(nodes, cost, other_values, numbering, found)
+    alternatives_are_right(nodes, cost, other_values, numbering, chosen.values, tied, found)
   }
 
-  total = Int.of(sankoff.score_values(tree, chosen.values).cost) else fail :cost_too_large
-
-  proof translation.labels_are_valid(nodes, other_values, numbering, chosen.values)
-  spec labels = translation.labels_for(numbering, chosen.values)
-  found = write_plan(nodes, numbering, chosen, tied, total)
-  proof edits_are_right(nodes, other_values, numbering, labels, found)
-  proof chosen_is_optimum(nodes, cost, numbering, chosen.values, labels, found)
-  proof optimum_is_best(nodes, cost, other_values, numbering, found)
-  proof alternatives_are_right(nodes, cost, other_values, numbering, chosen.values, tied, found)
   found
 }
 
@@ -139,27 +131,30 @@ fn write_plan<V: Key + Copy + Owned>(
   tied: ties.Ties,
   cost: Int,
 ) -> Plan<V> {
-  proved require hierarchy.is_copy(nodes, numbering)
-  proved require placement.is_valid(numbering.tree, chosen),
-    placement.has_no_repeats(numbering.tree, chosen)
-  proved require tied.size == nodes.size,
-    every id, row in tied { row.size == numbering.tree.nodes[id].allowed.size }
-  spec labels = translation.labels_for(numbering, chosen.values)
-  claim never panics
-  claim result.cost == cost and describes(nodes, labels, result, nodes.size)
-  claim every at, choice in result.choices {
-    lists_ties_at(numbering, chosen.values, tied, at, choice)
+  spec is_sound = is_sound_answer(nodes, numbering, chosen, tied)
+  claim result.cost == cost
+  claim if is_sound {
+    is_written(nodes, numbering, chosen.values, tied, result, nodes.size)
   }
 
   hierarchy.Numbering { tree, ids, values, .. } = numbering
   var found = Plan<V> { cost }
   for position, node in nodes {
-    invariant found.cost == cost and describes(nodes, labels, found, position)
-    invariant every at, choice in found.choices {
-      lists_ties_at(numbering, chosen.values, tied, at, choice)
+    invariant found.cost == cost
+    invariant if is_sound {
+      is_written(nodes, numbering, chosen.values, tied, found, position)
     }
 
-    proof translation.node_agrees(nodes, numbering, labels, chosen.values, position)
+    proof if is_sound {
+      translation.node_agrees(
+        nodes,
+        numbering,
+        translation.labels_for(numbering, chosen.values),
+        chosen.values,
+        position,
+      )
+    }
+
     id = ids[position]
     value = chosen.values[id]
     is_declared = chosen.declared[id] is not none
@@ -194,16 +189,23 @@ fn alternatives_to<V: Equal + Copy + Owned>(
   row: [ties.Ways],
   values: [V],
 ) -> List<Alternative<V>> {
-  proved require row.size == allowed.size, every value in allowed { value < values.size }
-  proved require allowed.all_distinct(value => value), values.all_distinct(value => value)
-  claim lists_row(chosen, chosen_is_declared, allowed, row, values, result, 2 * row.size)
+  require row.size == allowed.size, allowed.all(value => value < values.size)
+  spec is_sound = allowed.all_distinct(value => value) and values.all_distinct(value => value)
+  claim never panics
+  claim if is_sound {
+    lists_row(chosen, chosen_is_declared, allowed, row, values, result, 2 * row.size)
+  }
 
   var found = List<Alternative<V>>()
   for slot, value in allowed {
-    invariant lists_row(chosen, chosen_is_declared, allowed, row, values, found, 2 * slot)
+    invariant if is_sound {
+      lists_row(chosen, chosen_is_declared, allowed, row, values, found, 2 * slot)
+    }
 
     for way, is_declared in [false, true] {
-      invariant lists_row(chosen, chosen_is_declared, allowed, row, values, found, 2 * slot + way)
+      invariant if is_sound {
+        lists_row(chosen, chosen_is_declared, allowed, row, values, found, 2 * slot + way)
+      }
 
       extra_removals = row[slot].extra(is_declared) else continue
       if value == chosen and is_declared == chosen_is_declared { continue }

@@ -20,8 +20,7 @@ pub spec fn is_true<V: Equal>(
     :unacceptable_pin(name) => any node in nodes {
       node.name == name and node.existing is :pinned(pin) and not accepts(node, pin)
     }
-    :no_values => not nodes.is_empty()
-      and every value: V { not is_in_play(nodes, other_values, value) }
+    :no_values => not nodes.is_empty() and has_no_values(nodes, other_values)
     :negative_cost(amount) => amount < 0 and any from: V {
       any to: V {
         is_change(nodes, other_values, from, to) and cost(from, to) == amount
@@ -67,6 +66,10 @@ pub spec fn is_own_ancestor<V>(nodes: [Node<V>], at: Int) -> Bool {
 
 pub spec fn ancestor<V>(nodes: [Node<V>], at: Int, steps: Int) -> Int? {
   if steps <= 0 { at } else { parent_of(nodes, try ancestor(nodes, at, steps - 1)) }
+}
+
+pub spec fn has_no_values<V: Equal>(nodes: [Node<V>], other_values: [V]) -> Bool {
+  every value: V { not is_in_play(nodes, other_values, value) }
 }
 
 pub spec fn is_change<V: Equal>(nodes: [Node<V>], other_values: [V], from: V, to: V) -> Bool {

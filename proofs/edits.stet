@@ -42,6 +42,34 @@ spec fn describes<V: Equal>(nodes: [Node<V>], labels: [V], found: Plan<V>, count
     }
 }
 
+// What `write_plan` needs of the numbering and the search.
+spec fn is_sound_answer<V: Equal>(
+  nodes: [Node<V>],
+  numbering: hierarchy.Numbering<V>,
+  chosen: placement.Placement,
+  tied: ties.Ties,
+) -> Bool {
+  hierarchy.is_copy(nodes, numbering)
+    and placement.is_valid(numbering.tree, chosen)
+    and placement.has_no_repeats(numbering.tree, chosen)
+    and tied.size == nodes.size
+    and every id, row in tied { row.size == numbering.tree.nodes[id].allowed.size }
+}
+
+// The plan has the search's answer for the first `count` nodes.
+spec fn is_written<V: Equal>(
+  nodes: [Node<V>],
+  numbering: hierarchy.Numbering<V>,
+  chosen: [ValueId],
+  tied: ties.Ties,
+  found: Plan<V>,
+  count: Int,
+) -> Bool {
+  (every id in numbering.ids { id < chosen.size and chosen[id] < numbering.values.size })
+    and describes(nodes, translation.labels_for(numbering, chosen), found, count)
+    and every at, choice in found.choices { lists_ties_at(numbering, chosen, tied, at, choice) }
+}
+
 proof fn listing_is_exact<V: Equal>(nodes: [Node<V>], labels: [V], kind: Edit, count: Int) {
   require nodes.all_distinct(node => node.name), 0 <= count <= nodes.size
 

@@ -55,12 +55,12 @@ pub spec fn is_copy_of_node<V: Equal>(
 
 spec fn listed<V: Key>(values: Set<V>) -> [V] { values.items().map(item => item.key) }
 
-spec fn is_true_of_node<V: Equal>(node: Node<V>, values: [V], problem: Problem) -> Bool {
+spec fn is_true_of_node<V: Equal>(node: Node<V>, has_no_values: Bool, problem: Problem) -> Bool {
   match problem {
     :accepts_nothing(name) => name == node.name and node.accepts is some([])
     :unacceptable_pin(name) =>
       name == node.name and node.existing is :pinned(pin) and not accepts(node, pin)
-    :no_values => values.is_empty()
+    :no_values => has_no_values
     else => false
   }
 }
