@@ -129,6 +129,8 @@ fn World.apply(self, found: Plan<Int>) -> List<Int?> {
   }
 
   expect found.keep == left
+  expect found.remove.map(it => position(it.node)).is_sorted()
+  expect found.add.map(it => position(it.node)).is_sorted()
   for addition in found.add {
     expect declared[position(addition.node)] is none
     declared[position(addition.node)] = addition.value
