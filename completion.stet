@@ -43,17 +43,6 @@ pub spec fn completed(tree: Tree, values: [ValueId], count: Int) -> [ValueId] {
   earlier + [best_value(tree, id, inherited_at(tree, earlier, id), tree.nodes[id].allowed.size)]
 }
 
-proof fn later_values_change_nothing(tree: Tree, values: [ValueId], next: ValueId, count: Int) {
-  require 0 <= count <= values.size
-  claim lost(tree, values + [next], count) == lost(tree, values, count)
-  decreases count
-
-  if count > 0 {
-    later_values_change_nothing(tree, values, next, count - 1)
-    prove inherited_at(tree, values + [next], count - 1) == inherited_at(tree, values, count - 1)
-  }
-}
-
 // A start can go on with any value that's cheapest under its parent's.
 pub proof fn one_more(tree: Tree, values: [ValueId], extra: Int, next: ValueId) {
   spec id = values.size
@@ -65,9 +54,6 @@ pub proof fn one_more(tree: Tree, values: [ValueId], extra: Int, next: ValueId) 
 
   claim is_start(tree, values + [next], extra + gap.removed)
   claim inherited_at(tree, values + [next], id) == inherited
-
-  later_values_change_nothing(tree, values, next, id)
-  prove inherited_at(tree, values + [next], id) == inherited
 }
 
 pub proof fn completing_loses_nothing(tree: Tree, values: [ValueId], extra: Int, count: Int) {

@@ -77,14 +77,6 @@ pub fn number<V: Key + Copy>(
 
   parent_ids = parents.map(parent => parent.map(position => ids[position]))
   (tree_nodes, values) = number_values(nodes, other_values, order, parent_ids)
-  prove every at, node in nodes {
-    is_copy_of_node(node, tree_nodes[ids[at]], values)
-      and tree_nodes[ids[at]].parent == parent_ids[at]
-  }
-
-  prove every id, node in tree_nodes {
-    if node.parent is some(parent) { parent < id }
-  }
 
   costs = cost_table(values, cost)
   Numbering { tree: Tree { nodes: tree_nodes, costs }, ids, values, order: proof_only(order) }
@@ -112,7 +104,6 @@ fn parent_positions<V>(nodes: [Node<V>]) -> List<Size?> fails Problem {
   for at, node in nodes {
     invariant names.size == at
       and every earlier in 0..at { names.key_at(earlier) == nodes[earlier].name }
-    invariant nodes[..at].all_distinct(it => it.name)
 
     if not names.add(node.name) { fail :duplicate_name(node.name) }
   }
@@ -147,11 +138,8 @@ fn parents_first<V>(nodes: [Node<V>], parents: [Size?]) -> List<Size> fails Prob
 
   var order = List<Size>(), path = List<Size>(), visits = List.filled(nodes.size, Visit.not_yet)
   for start in 0..nodes.size {
+    // Between climbs, every node that has been reached is placed, after its parent.
     invariant path.is_empty() and is_top_down(order, parents)
-    invariant every at, visit in visits {
-      visit == if order.has(at) { Visit.placed } else { Visit.not_yet }
-    }
-
     invariant every at in 0..start { order.has(at) }
 
     var next: Size? = start
@@ -161,7 +149,6 @@ fn parents_first<V>(nodes: [Node<V>], parents: [Size?]) -> List<Size> fails Prob
         (visit == :placed) == order.has(at) and (visit == :on_path) == path.has(at)
       }
 
-      invariant path.all_distinct(at => at) and every at in path { at < nodes.size }
       invariant (path.first() else next) == start
       invariant every step, at in path {
         parents[at] == if step + 1 < path.size { some(path[step + 1]) } else { next }
@@ -261,7 +248,6 @@ fn number_node<V: Key + Copy>(node: Node<V>, parent: NodeId?, values: Set<V>) ->
   existing = node.existing.value().map(value => id_of(value, values))
   is_pinned = node.existing is :pinned(_)
   if is_pinned {
-    prove if existing is some(pin) and accepts(node, listed(values)[pin]) { allowed.has(pin) }
     allowed.retain(value => existing == value)
     if allowed.is_empty() { fail :unacceptable_pin(node.name) }
   }

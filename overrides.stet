@@ -111,8 +111,6 @@ pub fn plan_with_costs<V: Key + Copy + Owned>(
 
   proof {
     hierarchy.numbered_is_well_formed(nodes, cost, other_values, numbering)
-    translation.labels_are_valid(nodes, other_values, numbering, chosen.values)
-    prove is_sound_answer(nodes, numbering, chosen, tied)
     labels = translation.labels_for(numbering, chosen.values)
     edits_are_right(nodes, other_values, numbering, labels, found)
     chosen_is_optimum(nodes, cost, numbering, chosen.values, labels, found)
@@ -140,19 +138,8 @@ fn write_plan<V: Key + Copy + Owned>(
   hierarchy.Numbering { tree, ids, values, .. } = numbering
   var found = Plan<V> { cost }
   for position, node in nodes {
-    invariant found.cost == cost
     invariant if is_sound {
       is_written(nodes, numbering, chosen.values, tied, found, position)
-    }
-
-    proof if is_sound {
-      translation.node_agrees(
-        nodes,
-        numbering,
-        translation.labels_for(numbering, chosen.values),
-        chosen.values,
-        position,
-      )
     }
 
     id = ids[position]
@@ -198,10 +185,6 @@ fn alternatives_to<V: Equal + Copy + Owned>(
 
   var found = List<Alternative<V>>()
   for slot, value in allowed {
-    invariant if is_sound {
-      lists_row(chosen, chosen_is_declared, allowed, row, values, found, 2 * slot)
-    }
-
     for way, is_declared in [false, true] {
       invariant if is_sound {
         lists_row(chosen, chosen_is_declared, allowed, row, values, found, 2 * slot + way)

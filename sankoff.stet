@@ -68,7 +68,6 @@ pub fn best_pick(tree: Tree, id: NodeId, row: [Score], inherited: ValueId?) -> P
   for slot in 1..allowed.size {
     invariant exact(best.score) == optimum.best_among(tree, id, inherited, slot)
 
-    proof bounds.children_are_within(tree, id, allowed[slot], id + 1)
     score = tree.score_at(id, inherited, allowed[slot]).plus(row[slot])
     if score.beats(best.score) { best = Pick { value: allowed[slot], score } }
   }
@@ -100,8 +99,6 @@ pub fn score_values(tree: Tree, values: [ValueId]) -> Score {
 
   var score = Score {}
   for id, node in tree.nodes {
-    invariant bounds.is_within(exact(score), id)
-
     score = score.plus(tree.score_at(id, node.parent.map(parent => values[parent]), values[id]))
   }
 

@@ -88,7 +88,6 @@ pub fn find_ties(tree: Tree, below: Below) -> Ties {
     var row = List.filled(node.allowed.size, Ways {})
     if node.parent is some(parent) {
       for slot, inherited in tree.nodes[parent].allowed {
-        invariant is_real_row(tree, id, row)
         invariant every at in 0..slot {
           if ties[parent][at].fewest_extra() is some(fewest) {
             is_marked(tree, id, row, tree.nodes[parent].allowed[at], fewest, row.size)
@@ -138,8 +137,8 @@ fn mark_cheapest(
   node = tree.nodes[id]
   best = sankoff.best_pick(tree, id, scores, inherited).score
   for slot, value in node.allowed {
+    // The cheapest values so far are marked, and no earlier mark is lost or made worse.
     invariant is_marked(tree, id, row, inherited, extra_above, slot) and keeps_marks(old row, row)
-    invariant is_real_row(tree, id, row)
 
     proof bounds.children_are_within(tree, id, value, id + 1)
     score = tree.score_at(id, inherited, value).plus(scores[slot])

@@ -82,25 +82,6 @@ pub proof fn values_are_allowed<V: Equal>(
   claim placement.is_allowed(numbering.tree, values_for(numbering, labels))
 }
 
-proof fn node_scores_agree<V: Equal>(
-  nodes: [Node<V>],
-  cost: fn(V, V) -> Int,
-  numbering: Numbering<V>,
-  labels: [V],
-  values: [ValueId],
-  at: Int,
-) {
-  require is_copy(nodes, numbering), has_costs(numbering.tree.costs, numbering.values, cost)
-  require agree(numbering, labels, values), 0 <= at < nodes.size
-  claim own_at(numbering.tree, values, numbering.ids[at]) == Total {
-    cost: labeling.cost_at(nodes, cost, labels, at),
-    removed: labeling.removal_at(nodes, labels, at),
-    added: labeling.addition_at(nodes, labels, at),
-  }
-
-  node_agrees(nodes, numbering, labels, values, at)
-}
-
 proof fn counted_once(items: [Int], item: Int) {
   require items.all_distinct(it => it)
   claim items.count_of(item) == Int(items.has(item))
@@ -120,17 +101,14 @@ proof fn renumbered_sum(
   claim range_list(0, ids.size).sum(by_position) == range_list(0, ids.size).sum(by_id)
 
   numbers = ids.map(id => Int(id))
-  prove every id in 0..ids.size { numbers[order[id]] == id }
   prove every id in numbers + range_list(0, ids.size) {
     numbers.count_of(id) == range_list(0, ids.size).count_of(id)
   } by {
     counted_once(numbers, id)
-    counted_once(range_list(0, ids.size), id)
     prove numbers[order[id]] == id and range_list(0, ids.size)[id] == id
   }
 
   permutation_sum(numbers, range_list(0, ids.size), by_id)
-  prove range_list(0, ids.size).map(by_position) == numbers.map(by_id)
 }
 
 pub proof fn scores_agree<V: Equal>(
@@ -147,16 +125,6 @@ pub proof fn scores_agree<V: Equal>(
 
   claim score_of(nodes, cost, labels)
     == optimum.plus(optimum.optimum(tree), optimum.lost(tree, values, nodes.size))
-
-  prove every at, id in numbering.ids {
-    own_at(tree, values, id) == Total {
-      cost: labeling.cost_at(nodes, cost, labels, at),
-      removed: labeling.removal_at(nodes, labels, at),
-      added: labeling.addition_at(nodes, labels, at),
-    }
-  } by {
-    node_scores_agree(nodes, cost, numbering, labels, values, at)
-  }
 
   renumbered_sum(
     numbering.ids,
@@ -191,7 +159,6 @@ pub proof fn no_labeling_beats_the_optimum<V: Equal>(
     labeling.is_valid(nodes, other_values, labels)
   claim optimum.at_most(optimum.optimum(numbering.tree), score_of(nodes, cost, labels))
 
-  values_are_allowed(nodes, other_values, numbering, labels)
   values = values_for(numbering, labels)
   scores_agree(nodes, cost, numbering, labels, values)
   optimum.losses_only_grow(numbering.tree, values, 0, nodes.size)

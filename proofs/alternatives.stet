@@ -118,9 +118,8 @@ proof fn example_is_a_rival<V: Equal>(
   translation.labels_are_valid(nodes, other_values, numbering, values)
   rival = translation.labels_for(numbering, values)
   translation.scores_agree(nodes, cost, numbering, rival, values)
-  translation.node_agrees(nodes, numbering, rival, values, at)
-  prove placement.inherited_at(tree, values, numbering.ids[at])
-    == placement.inherited_at(tree, start, numbering.ids[at])
+
+  // This is the labeling that `is_real` asks for.
   prove promises.is_as_cheap(nodes, cost, other_values, found, rival)
     and promises.does(nodes, rival, at, it.value, it.is_declared)
 }
@@ -143,7 +142,6 @@ proof fn alternative_is_real<V: Equal>(
 
   claim promises.is_real(nodes, cost, other_values, found, at, it)
 
-  unfold ties.is_real(tree, numbering.ids[at], value, it.is_declared, it.extra_removals)
   prove every start: List<ValueId> {
     if ties.is_example(tree, start, numbering.ids[at], value, it.is_declared, it.extra_removals) {
       promises.is_real(nodes, cost, other_values, found, at, it)
@@ -172,7 +170,6 @@ proof fn choice_is_true<V: Equal>(
     promises.is_real(nodes, cost, other_values, found, at, it)
   }
 
-  unfold lists_ties_at(numbering, chosen, tied, at, choice)
   id = numbering.ids[at]
   prove every it in choice.alternatives {
     every slot, value in numbering.tree.nodes[id].allowed {

@@ -159,7 +159,6 @@ proof fn edits_are_right<V: Equal>(
   claim promises.leaves_pins_alone(nodes, found) and promises.adds_only_where_free(nodes, found)
   claim promises.keeps_or_removes_each(nodes, found)
 
-  prove promises.labels_of(found) == labels
   prove every at in 0..nodes.size {
     promises.declared_after(nodes[at], found) == labeling.declared_at(nodes, labels, at)
       and promises.value_after(nodes, found, at, nodes.size) == labels[at]
@@ -171,7 +170,6 @@ proof fn edits_are_right<V: Equal>(
   prove promises.leaves_pins_alone(nodes, found)
       and promises.adds_only_where_free(nodes, found) by {
     listing_is_exact(nodes, labels, :keep, nodes.size)
-    listing_is_exact(nodes, labels, :remove, nodes.size)
     listing_is_exact(nodes, labels, :add, nodes.size)
   }
 

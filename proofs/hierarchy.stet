@@ -98,7 +98,6 @@ proof fn path_is_a_cycle<V>(nodes: [Node<V>], path: [Size], back_to: Size) {
       ancestor(nodes, back_to, steps) == path[first + steps]
     }
 
-    prove ancestor(nodes, back_to, path.size - first - 1) == path[path.size - 1]
     prove ancestor(nodes, back_to, path.size - first) == back_to
   }
 }

@@ -62,7 +62,6 @@ proof fn top_is_reached(tree: Tree, id: Int) {
   claim is_reached(tree, id, none, 0)
 
   completion.completing_loses_nothing(tree, [], 0, id)
-  prove reaches(tree, completed(tree, [], id), id, none, 0)
 }
 
 proof fn real_parent_reaches(
@@ -77,14 +76,12 @@ proof fn real_parent_reaches(
   require is_real(tree, parent, value, is_declared, extra)
   claim is_reached(tree, id, value, extra)
 
-  unfold is_real(tree, parent, value, is_declared, extra)
   prove every values: List<ValueId> {
     if is_example(tree, values, parent, value, is_declared, extra) {
       is_reached(tree, id, value, extra)
     }
   } by {
     completion.completing_loses_nothing(tree, values, extra, id)
-    prove reaches(tree, completed(tree, values, id), id, value, extra)
   }
 }
 
@@ -104,14 +101,12 @@ proof fn cheapest_is_real(
   spec is_declared = tree.nodes[id].is_pinned or inherited != value
   claim is_real(tree, id, value, is_declared, extra_above + gap.removed)
 
-  unfold is_reached(tree, id, inherited, extra_above)
   prove every values: List<ValueId> {
     if reaches(tree, values, id, inherited, extra_above) {
       is_real(tree, id, value, is_declared, extra_above + gap.removed)
     }
   } by {
     completion.one_more(tree, values, extra_above, value)
-    prove is_example(tree, values + [value], id, value, is_declared, extra_above + gap.removed)
   }
 }
 
@@ -119,7 +114,6 @@ proof fn real_extra_is_small(tree: Tree, id: Int, value: ValueId, is_declared: B
   require is_real(tree, id, value, is_declared, extra)
   claim 0 <= extra <= tree.nodes.size
 
-  unfold is_real(tree, id, value, is_declared, extra)
   prove every values: List<ValueId> {
     if is_example(tree, values, id, value, is_declared, extra) { 0 <= extra <= tree.nodes.size }
   } by {
