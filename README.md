@@ -61,19 +61,39 @@ With k different values, a group takes k² steps, a leaf k for each value that i
 | 10,000 | 20 | 10,000 | 53 s, in 1.3 GB |
 
 ## What's proved
-The search works on a copy of the hierarchy that has numbers in place of names and values. For every such tree and table of costs, whenever the search returns:
-- Inheritance gives every leaf a value that it accepts, and every pin stays.
-- No valid placement costs less, and the cost that the search reports is the placement's true cost.
-- The placement has no repeats. No equally cheap one without repeats disturbs fewer existing declarations, or disturbs as few and adds fewer.
-- Whatever an equally cheap placement without repeats does at a node is among the ties that the search finds there.
+These are proved of `plan` and `plan_with_costs` themselves, in terms of your own nodes, for every list of nodes and every table of costs.
 
-`plan` is also proved to come to an end, even if the parents form a cycle. That proof is checked for Int values.
+**Applying the plan.** After `remove` and then `add`:
+- Every leaf has a value that it accepts, and each `Choice` says what its node then has, and whether it declares it.
+- No pinned node is in `remove` or `add`.
+- Each existing declaration is in exactly one of `keep` and `remove`, once, and nothing else is. No node gets two additions, or one beside a declaration that it keeps.
+- Only a pin repeats what its node would inherit.
 
-placement.stet defines those terms, and the claims about the search are in sankoff.stet and proved.stet.
+**It's the best.** The rivals are all the valid placements that use the nodes' values or `other_values`, and have no such repeats. A repeat doesn't change the cost.
+- `cost` is the plan's true cost, and no rival costs less.
+- No equally cheap rival disturbs fewer existing declarations, or disturbs as few and adds fewer.
+
+**The alternatives are exact.**
+- Whatever an equally cheap rival does at a node is the choice there or one of its alternatives.
+- Each alternative is listed once, differs from the choice, and is taken by some equally cheap rival. Its `extra_removals` is the fewest that any such rival needs.
+- So `is_forced()` is true just when every cheapest placement does the same at that node, and `is_value_forced()` just when they all give it the same value.
+
+**You get a plan or a true reason.**
+- A call comes to an end and doesn't panic, as long as your cost function does the same and memory lasts.
+- Each `Problem` is true of your input, and so is the name or the cost in it. `cost_too_large` means that every valid placement costs more than an Int holds.
+- A repeated name, a missing parent, a cycle or a negative cost never gets a plan.
+
+### Where the proofs stop
+- **They're checked for Int and Text values,** and the step to `is_forced()` and `is_value_forced()` for Int. The search in the middle works on numbers, so its proofs hold for any type. The code around it is the same for your own type, but isn't proved for it.
+- **They take the cost function to be a table:** it has no effects, and gives the same answer for the same two values.
+
+The statements are in promises.stet and refusals.stet, in terms that labeling.stet defines and that call none of the package's code. overrides.stet claims them, and proved.stet has them proved for both types.
 
 ## What's only tested
-- Checking and numbering your hierarchy, and turning the search's answer into a `Plan`, with its three lists and its choices.
-- That every alternative that's listed is real, and that its `extra_removals` is right.
-- That a call never panics. Indexes and sums that aren't proved safe are checked at run time.
+- The last tie-break, which picks the value that's mentioned first when cost, removals and additions all tie.
+- That `keep`, `remove` and `add` are in the order of the nodes.
+- The wording of each `Problem`.
+- That the cost function is called once for each ordered pair of different values.
+- That a program can be released with a type of its own and a cost function that has effects (test/importer.sh). With any type, indexes and sums that the compiler doesn't see to be safe are checked at run time.
 
-tests/model.tests compares whole plans with a model that tries every placement on random hierarchies of up to six nodes. The refusals have examples of their own, and test/large.stet checks known answers on a million nodes.
+tests/model.tests compares whole plans, with that tie-break and that order, against a model that tries every placement on random hierarchies of up to six nodes. It shares nothing with the code or the claims, so it also checks that they say what's meant. test/large.stet checks known answers on a million nodes. The times above were measured, and nothing checks them.

@@ -1,5 +1,5 @@
-// What a placement is, when it's valid and what it's judged by, in the words of SPEC.md. The claims
-// are stated in these terms, which call nothing that the search does.
+// What a placement is, when it's valid and what it's judged by, on a numbered tree. The search's
+// claims are stated in these terms, which call nothing that the search does.
 
 import ./tree { NodeId, Tree, ValueId }
 

@@ -1,4 +1,4 @@
-// What a Plan promises its caller, with one term for each rule in NOTES.md. `plan` and
+// What a Plan promises its caller, by the numbers of the rules in NOTES.md. `plan` and
 // `plan_with_costs` claim them.
 
 import ./hierarchy { Node }
