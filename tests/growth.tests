@@ -1,14 +1,74 @@
 // A hierarchy with many different values has to be planned in reasonable time and memory.
 
-import overrides { Node, group, leaf, plan }
+import overrides { Existing, Node, group, leaf, plan }
+import random
+import tasks
 
 test "a thousand sites, each with a value of its own" {
   var nodes: List<Node<Int>> = [group("all")]
   for site in 0..1000 {
     nodes.push(group("site{site}", "all"))
-    for n in 0..2 { nodes.push(leaf("device{site}-{n}", "site{site}", [site], :declared(site))) }
+    for n in 0..2 {
+      nodes.push(leaf("device{site}-{n}", "site{site}", [site], :declared(site)))
+    }
   }
 
   found = plan(nodes)
   expect found.cost == 999 and found.remove.size == 2000 and found.add.size == 1000
+}
+
+table Scale | count: Size {
+  one       | 1
+  few       | 12
+  many      | 300
+}
+
+// Each leaf lists `accepted` values. Each node's parent is among the `reach` nodes before it, so a
+// small reach makes a deep hierarchy.
+type Shape { groups: Scale, leaves: Scale, values: Scale, accepted: Scale, reach: Scale }
+
+fn random_hierarchy(shape: Shape, seed: u64) -> List<Node<Int>> {
+  var rng = random.new(seed), nodes = List<Node<Int>>()
+  for at in 0..shape.groups.count + shape.leaves.count {
+    parent = if at == 0 { none } else { some("{at - 1 - rng.below(min(at, shape.reach.count))}") }
+    accepts = List.filled_by(shape.accepted.count, _ => rng.below(shape.values.count))
+    existing: Existing<Int> = match rng.below(10) {
+      0 => :pinned(accepts[0])
+      1..=5 => :declared(rng.below(shape.values.count))
+      else => :nothing
+    }
+
+    nodes.push(
+      if at < shape.groups.count {
+        group("{at}", parent, existing)
+      } else {
+        leaf("{at}", parent, accepts, existing)
+      }
+    )
+  }
+
+  nodes
+}
+
+fn count_values(nodes: [Node<Int>]) -> Size {
+  var values = Set<Int>()
+  for node in nodes {
+    if node.accepts is some(accepted) { values.extend(accepted) }
+    if node.existing is :declared(value) | :pinned(value) { values.add(value) }
+  }
+
+  values.size
+}
+
+// A test measures CPU time in steps, so the verdict is the same on every machine.
+test "no shape takes more than a fixed amount for each node and value" (shape: Shape, seed: u64) {
+  nodes = random_hierarchy(shape, seed)
+  value_count = count_values(nodes)
+  options = nodes.sum(node => node.accepts?.size else value_count)
+  limits = tasks.Limits {
+    cpu: :total(1ms + 2us * (nodes.size * value_count + options)),
+    memory: 100_000 + 1000 * nodes.size + 300 * options,
+  }
+
+  expect tasks.isolated(limits, () => plan(nodes).choices.size) == nodes.size
 }
