@@ -5,7 +5,7 @@ part proofs/hierarchy
 
 import ./labeling { accepts, declares_today, is_in_play, may_have, mentions, parent_of }
 import ./refusals { ancestor, is_own_ancestor, is_repeated, lacks_its_parent }
-import ./tree as numbered { Cost, NodeId, Tree, ValueId }
+import ./tree as numbered { Cost, Costs, NodeId, Tree, ValueId }
 
 // What a node declares today. A plan may remove a declaration unless it's pinned.
 pub type Existing<V> = nothing | declared(V) | pinned(V)
@@ -55,14 +55,16 @@ pub data Numbering<V> {
   order: ProofOnly<List<Size>>,
 }
 
-pub fn number<V: Key + Copy>(
-  nodes: [Node<V>],
-  cost: fn(V, V) -> Int,
-  other_values: [V],
-) -> Numbering<V> fails Problem {
-  claim never panics  // Unless `cost` does.
-  claim if succeeds { is_faithful(nodes, cost, other_values, result) }
-  claim if fails problem { refusals.is_true(nodes, cost, other_values, problem) }
+// Every change of value costs 1 in the result, until `set_costs` says otherwise.
+pub fn number<V: Key + Copy>(nodes: [Node<V>], other_values: [V]) -> Numbering<V> fails Problem {
+  claim never panics
+  claim if succeeds {
+    is_copy(nodes, result)
+      and are_in_play(nodes, other_values, result.values)
+      and result.tree.costs is :one_per_change
+  }
+
+  claim if fails problem { is_true_of_nodes(nodes, other_values, problem) }
 
   parents = parent_positions(nodes)
   order = parents_first(nodes, parents)
@@ -78,8 +80,13 @@ pub fn number<V: Key + Copy>(
   parent_ids = parents.map(parent => parent.map(position => ids[position]))
   (tree_nodes, values) = number_values(nodes, other_values, order, parent_ids)
 
-  costs = cost_table(values, cost)
-  Numbering { tree: Tree { nodes: tree_nodes, costs }, ids, values, order: proof_only(order) }
+  tree = Tree { nodes: tree_nodes, value_count: values.size, costs: :one_per_change }
+  Numbering { tree, ids, values, order: proof_only(order) }
+}
+
+pub fn Numbering.set_costs(edit self, cost: fn(V, V) -> Int) fails Problem {
+  // allow(slow-guard): checking the size of each row is less work than filling it.
+  @tree.costs = :listed(cost_table(@values, cost))
 }
 
 fn parent_positions<V>(nodes: [Node<V>]) -> List<Size?> fails Problem {
@@ -280,7 +287,7 @@ fn id_of<V: Key>(value: V, values: Set<V>) -> ValueId {
 
 // Keeping a value isn't a change, so `cost` is only asked about values that differ.
 fn cost_table<V>(values: [V], cost: fn(V, V) -> Int) -> List<List<Cost>> fails Problem {
-  claim if succeeds { has_costs(result, values, cost) }
+  claim if succeeds { lists_costs(result, values, cost) }
   claim if fails problem {
     problem is :negative_cost(amount) and amount < 0 and any from in 0..values.size {
       any to in 0..values.size { from != to and cost(values[from], values[to]) == amount }

@@ -7,7 +7,11 @@ fn node(
   Node { name, parent, accepts, existing }
 }
 
-fn read(nodes: [Node<Int>]) -> Numbering<Int> { number(nodes, (from, to) => 10 * from + to, []) }
+fn read(nodes: [Node<Int>]) -> Numbering<Int> {
+  var numbering = number(nodes, [])
+  numbering.set_costs((from, to) => 10 * from + to)
+  numbering
+}
 
 test "children may be listed before their parents" {
   numbering = read([node("leaf", "group", [7]), node("group", "top"), node("top", none)])
@@ -31,7 +35,7 @@ test "a group allows every value, a leaf those it accepts, and a pin its own" {
 }
 
 test "costs are by parent and then child, and keeping a value is free" {
-  expect read([node("top", none, [1, 2])]).tree.costs == [[0, 12], [21, 0]]
+  expect read([node("top", none, [1, 2])]).tree.costs == :listed([[0, 12], [21, 0]])
 }
 
 test "a list that isn't a hierarchy is refused" {

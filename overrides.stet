@@ -81,14 +81,15 @@ pub fn plan<V: Key + Copy + Owned>(nodes: [Node<V>]) -> Plan<V> fails Problem {
   claim if succeeds { refusals.is_well_formed(nodes, one_per_change, []) }
   claim if fails problem { refusals.is_true(nodes, one_per_change, [], problem) }
 
-  plan_with_costs(nodes, one_per_change)
+  numbering = hierarchy.number(nodes, [])
+  answer = search.run(numbering.tree)
+  proof cost_refusal_is_true(nodes, one_per_change, [], numbering)
+  found = write_plan(nodes, numbering, answer)
+  proof promises_are_kept(nodes, one_per_change, [], numbering, answer, found)
+  found
 }
 
-fn one_per_change<V>(_from: V, _to: V) -> Int {
-  claim result == 1
-
-  1
-}
+spec fn one_per_change<V>(_from: V, _to: V) -> Int { 1 }
 
 // Plans for the lowest total of `cost(parent's value, child's value)`, which is called once for
 // each ordered pair of different values, and mustn't be negative. A group may be given any value
@@ -103,21 +104,12 @@ pub fn plan_with_costs<V: Key + Copy + Owned>(
   claim if succeeds { refusals.is_well_formed(nodes, cost, other_values) }
   claim if fails problem { refusals.is_true(nodes, cost, other_values, problem) }
 
-  numbering = hierarchy.number(nodes, cost, other_values)
-  search.Answer { chosen, tied, cost: lowest } = search.run(numbering.tree)
-  proof if lowest > Int.max_value() { too_large_for_all(nodes, cost, other_values, numbering) }
-  total = Int.of(lowest) else fail :cost_too_large
-  found = write_plan(nodes, numbering, chosen, tied, total)
-
-  proof {
-    hierarchy.numbered_is_well_formed(nodes, cost, other_values, numbering)
-    labels = translation.labels_for(numbering, chosen.values)
-    edits_are_right(nodes, other_values, numbering, labels, found)
-    chosen_is_optimum(nodes, cost, numbering, chosen.values, labels, found)
-    optimum_is_best(nodes, cost, other_values, numbering, found)
-    alternatives_are_right(nodes, cost, other_values, numbering, chosen.values, tied, found)
-  }
-
+  var numbering = hierarchy.number(nodes, other_values)
+  numbering.set_costs(cost)
+  answer = search.run(numbering.tree)
+  proof cost_refusal_is_true(nodes, cost, other_values, numbering)
+  found = write_plan(nodes, numbering, answer)
+  proof promises_are_kept(nodes, cost, other_values, numbering, answer, found)
   found
 }
 
@@ -125,17 +117,18 @@ pub fn plan_with_costs<V: Key + Copy + Owned>(
 fn write_plan<V: Key + Copy + Owned>(
   nodes: [Node<V>],
   numbering: hierarchy.Numbering<V>,
-  chosen: placement.Placement,
-  tied: ties.Ties,
-  cost: Int,
-) -> Plan<V> {
-  spec is_sound = is_sound_answer(nodes, numbering, chosen, tied)
-  claim result.cost == cost
-  claim if is_sound {
-    is_written(nodes, numbering, chosen.values, tied, result, nodes.size)
+  answer: search.Answer,
+) -> Plan<V> fails Problem {
+  spec is_sound = is_sound_answer(nodes, numbering, answer.chosen, answer.tied)
+  claim if fails problem { problem is :cost_too_large and Int.of(answer.cost) is none }
+  claim if succeeds { result.cost == answer.cost }
+  claim if succeeds and is_sound {
+    is_written(nodes, numbering, answer.chosen.values, answer.tied, result, nodes.size)
   }
 
   hierarchy.Numbering { tree, ids, values, .. } = numbering
+  search.Answer { chosen, tied, .. } = answer
+  cost = Int.of(answer.cost) else fail :cost_too_large
   var found = Plan<V> { cost }
   for position, node in nodes {
     invariant if is_sound {

@@ -41,7 +41,8 @@ pub spec fn has_no_repeats(tree: Tree, placement: Placement) -> Bool {
 // The cost of going from a parent's value to its child's.
 pub spec fn change_cost(tree: Tree, from: ValueId?, to: ValueId?) -> Int {
   if from is some(above) and to is some(value) and above != value {
-    row = tree.costs.get(above) else return 0
+    :listed(rows) = tree.costs else return 1
+    row = rows.get(above) else return 0
     row.get(value) else 0
   } else {
     0

@@ -39,6 +39,7 @@ fn cost_in<V: Key + Copy>(costs: Map<(V, V), Int>, from: V, to: V) -> Int {
   costs.get((from, to)) else 0
 }
 
+pub fn plan_fewest_ints(nodes: [Node<Int>]) -> Plan<Int> { overrides.plan(nodes) }
 pub fn plan_fewest_texts(nodes: [Node<Text>]) -> Plan<Text> { overrides.plan(nodes) }
 
 // A choice is called forced exactly when every cheapest labeling makes it.

@@ -52,7 +52,7 @@ pub fn score_subtrees(tree: Tree) -> Below {
 // `row` is the node's row of Below.
 pub fn best_pick(tree: Tree, id: NodeId, row: [Score], inherited: ValueId?) -> Pick {
   proved require is_row(tree, id, row, id + 1)
-  proved require if inherited is some(value) { value < tree.costs.size }
+  proved require if inherited is some(value) { value < tree.value_count }
   claim never panics
   claim tree.nodes[id].allowed.has(result.value)
   claim exact(result.score) == optimum.best(tree, id, inherited)

@@ -1,4 +1,4 @@
-import ./tree { Cost, Node }
+import ./tree { Costs, Node }
 
 fn node(parent: NodeId?, take allowed: List<ValueId>, existing: ValueId? = none) -> Node {
   Node { parent, allowed, existing, is_pinned: false }
@@ -6,8 +6,8 @@ fn node(parent: NodeId?, take allowed: List<ValueId>, existing: ValueId? = none)
 
 type Placed { declared: List<ValueId?>, values: List<ValueId>, score: Score }
 
-fn place(take nodes: List<Node>, take costs: List<List<Cost>> = [[0, 1], [1, 0]]) -> Placed {
-  tree = Tree { nodes, costs }
+fn place(take nodes: List<Node>, take costs: Costs = :one_per_change) -> Placed {
+  tree = Tree { nodes, value_count: 2, costs }
   Placement { declared, values } = best_placement(tree, score_subtrees(tree))
   Placed { declared, values, score: score_values(tree, values) }
 }
@@ -21,7 +21,7 @@ test "the top takes the value that most leaves want" {
 
 test "a cost runs from the parent's value to the child's" {
   placement =
-    place([node(none, [0, 1]), node(0, [1]), node(0, [0]), node(0, [1])], [[0, 2], [5, 0]])
+    place([node(none, [0, 1]), node(0, [1]), node(0, [0]), node(0, [1])], :listed([[0, 2], [5, 0]]))
   expect placement.declared == [0, 1, none, 1]
   expect placement.score.cost == 4
 }
@@ -33,7 +33,7 @@ test "a tie in cost goes to the placement that keeps a declaration" {
 }
 
 test "a tie in cost and removals goes to the fewest additions" {
-  placement = place([node(none, [0, 1]), node(0, [1])], [[0, 0], [0, 0]])
+  placement = place([node(none, [0, 1]), node(0, [1])], :listed([[0, 0], [0, 0]]))
   expect placement.declared == [1, none]
 }
 

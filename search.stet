@@ -9,14 +9,21 @@ import ./tree { Tree }
 
 pub data Answer { chosen: Placement, tied: Ties, cost: i128 }
 
+pub spec fn is_right(tree: Tree, answer: Answer) -> Bool {
+  is_valid(tree, answer.chosen)
+    and has_no_repeats(tree, answer.chosen)
+    and optimum.lost(tree, answer.chosen.values, tree.nodes.size) == Total {}
+    and answer.cost == optimum.optimum(tree).cost
+    and answer.cost >= 0
+    and answer.tied.size == tree.nodes.size
+    and every id, row in answer.tied {
+      ties.follows_parent(tree, answer.tied, id) and ties.is_real_row(tree, id, row)
+    }
+}
+
 pub fn run(tree: Tree) -> Answer {
   claim never panics
-  claim is_valid(tree, result.chosen) and has_no_repeats(tree, result.chosen)
-  claim optimum.lost(tree, result.chosen.values, tree.nodes.size) == Total {}
-  claim result.cost == optimum.optimum(tree).cost and result.cost >= 0
-  claim result.tied.size == tree.nodes.size and every id, row in result.tied {
-    ties.follows_parent(tree, result.tied, id) and ties.is_real_row(tree, id, row)
-  }
+  claim is_right(tree, result)
 
   below = sankoff.score_subtrees(tree)
   chosen = sankoff.best_placement(tree, below)

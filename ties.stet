@@ -128,7 +128,7 @@ fn mark_cheapest(
 ) {
   proved require sankoff.is_row(tree, id, scores, id + 1), row.size == scores.size
   proved require is_reached(tree, id, inherited, extra_above), is_real_row(tree, id, row)
-  proved require if inherited is some(value) { value < tree.costs.size }
+  proved require if inherited is some(value) { value < tree.value_count }
   claim never panics
   claim is_marked(tree, id, row, inherited, extra_above, row.size)
   claim is_real_row(tree, id, row)

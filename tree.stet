@@ -9,14 +9,19 @@ pub type Cost = Int where it >= 0
 pub data Node { parent: NodeId?, allowed: List<ValueId>, existing: ValueId?, is_pinned: Bool }
   where not allowed.is_empty(), not is_pinned or allowed.all(value => existing == value)
 
+// In a list, `[from][to]` is the cost of declaring `to` below a parent that has `from`.
+pub type Costs = one_per_change | listed(List<List<Cost>>)
+
 // A parent comes before its children, so one loop can go down the tree or up it, however deep it
-// is. `costs[from][to]` is the cost of declaring `to` below a parent that has `from`.
-pub data Tree { nodes: List<Node>, costs: List<List<Cost>> }
+// is.
+pub data Tree { nodes: List<Node>, value_count: Size, costs: Costs }
   where every id, node in nodes {
     if node.parent is some(parent) { parent < id }
   },
-    costs.all(row => row.size == costs.size),
-    nodes.all(node => node.allowed.all(value => value < costs.size))
+    if costs is :listed(rows) {
+      rows.size == value_count and rows.all(row => row.size == value_count)
+    },
+    nodes.all(node => node.allowed.all(value => value < value_count))
 
 // What a placement, or a part of one, is judged by. The cost is wide enough for every node to pay
 // the largest Cost, which a caller may well use to mean "never".
@@ -39,13 +44,20 @@ pub fn Node.declares(self, inherited: ValueId?, value: ValueId) -> Bool {
   @is_pinned or inherited != value
 }
 
+fn Costs.of_change(self, from: ValueId, to: ValueId) -> Cost {
+  match self {
+    :one_per_change => 1
+    :listed(rows) => rows[from][to]
+  }
+}
+
 // Scores one node's own part of a placement.
 pub fn Tree.score_at(self, id: NodeId, inherited: ValueId?, value: ValueId) -> Score {
   node = @nodes[id]
   declares = node.declares(inherited, value)
   keeps = declares and node.existing == value
   Score {
-    cost: if inherited is some(from) and from != value { @costs[from][value] } else { 0 },
+    cost: if inherited is some(from) and from != value { @costs.of_change(from, value) } else { 0 },
     removed: Int(node.existing is not none and not keeps),
     added: Int(declares and not keeps),
   }

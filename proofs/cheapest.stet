@@ -61,21 +61,48 @@ proof fn optimum_is_best<V: Equal>(
   }
 }
 
-proof fn too_large_for_all<V: Equal>(
+proof fn cost_refusal_is_true<V: Equal>(
   nodes: [Node<V>],
   cost: fn(V, V) -> Int,
   other_values: [V],
   numbering: hierarchy.Numbering<V>,
 ) {
   require hierarchy.is_faithful(nodes, cost, other_values, numbering)
-  require optimum.optimum(numbering.tree).cost > Int.max_value()
-  claim refusals.is_true(nodes, cost, other_values, :cost_too_large)
+  claim if optimum.optimum(numbering.tree).cost > Int.max_value() {
+    refusals.is_true(nodes, cost, other_values, :cost_too_large)
+  }
 
   prove every rival: List<V> {
     if labeling.is_valid(nodes, other_values, rival) {
-      labeling.total_cost(nodes, cost, rival) > Int.max_value()
+      labeling.total_cost(nodes, cost, rival) >= optimum.optimum(numbering.tree).cost
     }
   } by {
     translation.no_labeling_beats_the_optimum(nodes, cost, other_values, numbering, rival)
   }
+}
+
+// Puts the three parts of the proof together, for `plan` and `plan_with_costs`.
+proof fn promises_are_kept<V: Equal>(
+  nodes: [Node<V>],
+  cost: fn(V, V) -> Int,
+  other_values: [V],
+  numbering: hierarchy.Numbering<V>,
+  answer: search.Answer,
+  found: Plan<V>,
+) {
+  spec chosen = answer.chosen.values
+
+  require hierarchy.is_faithful(nodes, cost, other_values, numbering)
+  require search.is_right(numbering.tree, answer), found.cost == answer.cost
+  require is_written(nodes, numbering, chosen, answer.tied, found, nodes.size)
+
+  claim promises.are_kept(nodes, cost, other_values, found)
+  claim refusals.is_well_formed(nodes, cost, other_values)
+
+  hierarchy.numbered_is_well_formed(nodes, cost, other_values, numbering)
+  labels = translation.labels_for(numbering, chosen)
+  edits_are_right(nodes, other_values, numbering, labels, found)
+  chosen_is_optimum(nodes, cost, numbering, chosen, labels, found)
+  optimum_is_best(nodes, cost, other_values, numbering, found)
+  alternatives_are_right(nodes, cost, other_values, numbering, chosen, answer.tied, found)
 }

@@ -19,6 +19,7 @@ pub spec fn is_copy<V: Equal>(nodes: [Node<V>], numbering: Numbering<V>) -> Bool
     and numbering.tree.nodes.size == nodes.size
     and are_inverses(numbering.ids, numbering.order, nodes.size)
     and numbering.values.all_distinct(value => value)
+    and numbering.values.size == numbering.tree.value_count
     and every at, node in nodes {
       numbered_node = numbering.tree.nodes[numbering.ids[at]]
       is_copy_of_node(node, numbered_node, numbering.values)
@@ -55,6 +56,16 @@ pub spec fn is_copy_of_node<V: Equal>(
 
 spec fn listed<V: Key>(values: Set<V>) -> [V] { values.items().map(item => item.key) }
 
+// The problem is true whatever the costs are.
+pub spec fn is_true_of_nodes<V: Equal>(
+  nodes: [Node<V>],
+  other_values: [V],
+  problem: Problem,
+) -> Bool {
+  problem is not :negative_cost(_) | :cost_too_large
+    and refusals.is_true(nodes, (_, _) => 0, other_values, problem)
+}
+
 spec fn is_true_of_node<V: Equal>(node: Node<V>, has_no_values: Bool, problem: Problem) -> Bool {
   match problem {
     :accepts_nothing(name) => name == node.name and node.accepts is some([])
@@ -69,7 +80,16 @@ pub spec fn are_in_play<V: Equal>(nodes: [Node<V>], other_values: [V], values: [
   every value: V { values.has(value) == is_in_play(nodes, other_values, value) }
 }
 
-pub spec fn has_costs<V>(costs: [List<Cost>], values: [V], cost: fn(V, V) -> Int) -> Bool {
+pub spec fn has_costs<V>(costs: Costs, values: [V], cost: fn(V, V) -> Int) -> Bool {
+  match costs {
+    :one_per_change => every from in values {
+      every to in values { cost(from, to) == 1 }
+    }
+    :listed(rows) => lists_costs(rows, values, cost)
+  }
+}
+
+spec fn lists_costs<V>(costs: [List<Cost>], values: [V], cost: fn(V, V) -> Int) -> Bool {
   costs.size == values.size and every from, row in costs {
     row.size == values.size and every to, amount in row {
       if from != to { amount == cost(values[from], values[to]) }
