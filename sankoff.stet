@@ -33,15 +33,22 @@ pub fn score_subtrees(tree: Tree) -> Below {
     invariant every at, row in below { is_row(tree, at, row, max(id, at + 1)) }
 
     parent = tree.nodes[id].parent else continue
+    shortcut = if tree.costs is :one_per_change {
+      some(best_by_inherited(tree, id, below[id]))
+    } else {
+      none
+    }
+
     for slot, inherited in tree.nodes[parent].allowed {
       invariant every at, value in tree.nodes[parent].allowed {
         exact(below[parent][at])
           == optimum.children(tree, parent, value, if at < slot { id } else { id + 1 })
       }
 
-      best = best_pick(tree, id, below[id], inherited)
+      best =
+        shortcut.map(bests => bests[inherited]) else best_pick(tree, id, below[id], inherited).score
       proof bounds.children_are_within(tree, parent, inherited, id)
-      below[parent][slot] = below[parent][slot].plus(best.score)
+      below[parent][slot] = below[parent][slot].plus(best)
     }
   }
 
@@ -73,6 +80,35 @@ pub fn best_pick(tree: Tree, id: NodeId, row: [Score], inherited: ValueId?) -> P
   }
 
   best
+}
+
+// When every change costs 1, the best value to change to is the same whatever the parent has. It's
+// the one that the node would take at the top, where it also has to declare it, but pays nothing.
+pub fn best_change(tree: Tree, id: NodeId, row: [Score]) -> Score {
+  proved require tree.costs is :one_per_change, is_row(tree, id, row, id + 1)
+  claim never panics
+  claim exact(result) == optimum.plus(optimum.best(tree, id, none), Total { cost: 1 })
+
+  proof bounds.best_is_within(tree, id, none)
+  best_pick(tree, id, row, none).score.plus(Score { cost: 1 })
+}
+
+// So under each value there are just two options to compare: that change, and having the same value
+// as the parent. The result is indexed by the parent's value.
+pub fn best_by_inherited(tree: Tree, id: NodeId, row: [Score]) -> List<Score> {
+  proved require tree.costs is :one_per_change, is_row(tree, id, row, id + 1)
+  claim never panics
+  claim result.size == tree.value_count
+  claim every inherited, score in result { exact(score) == optimum.best(tree, id, inherited) }
+
+  changed = best_change(tree, id, row)
+  var bests = List.filled(tree.value_count, changed)
+  for slot, value in tree.nodes[id].allowed {
+    unchanged = tree.score_at(id, value, value).plus(row[slot])
+    if unchanged.beats(changed) { bests[value] = unchanged }
+  }
+
+  bests
 }
 
 pub fn best_placement(tree: Tree, below: Below) -> Placement {

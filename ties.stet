@@ -86,7 +86,15 @@ pub fn find_ties(tree: Tree, below: Below) -> Ties {
     invariant every at, row in ties { is_real_row(tree, at, row) }
 
     var row = List.filled(node.allowed.size, Ways {})
-    if node.parent is some(parent) {
+    if node.parent is some(parent) and tree.costs is :one_per_change {
+      mark_same_or_changed(
+        tree,
+        id,
+        below[id],
+        extras_by_value(tree, parent, ties[parent]),
+        edit row,
+      )
+    } else if node.parent is some(parent) {
       for slot, inherited in tree.nodes[parent].allowed {
         invariant every at in 0..slot {
           if ties[parent][at].fewest_extra() is some(fewest) {
@@ -134,26 +142,79 @@ fn mark_cheapest(
   claim is_real_row(tree, id, row)
   claim keeps_marks(old row, row)
 
-  node = tree.nodes[id]
   best = sankoff.best_pick(tree, id, scores, inherited).score
-  for slot, value in node.allowed {
+  for slot in 0..row.size {
     // The cheapest values so far are marked, and no earlier mark is lost or made worse.
     invariant is_marked(tree, id, row, inherited, extra_above, slot) and keeps_marks(old row, row)
 
-    proof bounds.children_are_within(tree, id, value, id + 1)
-    score = tree.score_at(id, inherited, value).plus(scores[slot])
-    if score.cost == best.cost {
-      proof cheapest_is_real(tree, id, inherited, extra_above, value)
-      proof real_extra_is_small(
-        tree,
-        id,
-        value,
-        node.declares(inherited, value),
-        extra_above + score.removed - best.removed,
-      )
-      row[slot].mark(node.declares(inherited, value), extra_above + score.removed - best.removed)
+    mark_if_cheapest(tree, id, scores, inherited, extra_above, best, slot, edit row)
+  }
+}
+
+// Does that for one of the node's values. `best` is the node's best score under `inherited`.
+fn mark_if_cheapest(
+  tree: Tree,
+  id: NodeId,
+  scores: [Score],
+  inherited: ValueId?,
+  extra_above: Size,
+  best: Score,
+  slot: Size,
+  edit row: [Ways],
+) {
+  node = tree.nodes[id]
+  value = node.allowed[slot]
+  score = tree.score_at(id, inherited, value).plus(scores[slot])
+  if score.cost == best.cost {
+    row[slot].mark(node.declares(inherited, value), extra_above + score.removed - best.removed)
+  }
+}
+
+// For each value, the fewest extra removals with which the node has it in a cheapest placement.
+fn extras_by_value(tree: Tree, id: NodeId, row: [Ways]) -> List<Size?> {
+  var extras = List<Size?>.filled(tree.value_count, none)
+  for slot, value in tree.nodes[id].allowed {
+    extras[value] = lesser(extras[value], row[slot].fewest_extra())
+  }
+
+  extras
+}
+
+// Marks what `mark_cheapest` would under all of the parent's values, when every change costs 1.
+// The values that are worth changing to are the same under each, so they're marked only once.
+fn mark_same_or_changed(
+  tree: Tree,
+  id: NodeId,
+  scores: [Score],
+  extras_above: [Size?],
+  edit row: [Ways],
+) {
+  bests = sankoff.best_by_inherited(tree, id, scores)
+  for slot, value in tree.nodes[id].allowed {
+    extra = extras_above[value] else continue
+    mark_if_cheapest(tree, id, scores, value, extra, bests[value], slot, edit row)
+  }
+
+  changed = sankoff.best_change(tree, id, scores)
+  (inherited, extra) = best_to_change_from(bests, changed, extras_above) else return
+  mark_cheapest(tree, id, scores, inherited, extra, edit row)
+}
+
+// Of the parent's values under which a change is cheapest, returns the one that then leads to the
+// fewest removals, with its own extra removals.
+fn best_to_change_from(bests: [Score], changed: Score, extras: [Size?]) -> (ValueId, Size)? {
+  var found: (ValueId, Size)? = none, fewest = 0
+  for value, best in bests {
+    extra = extras[value] else continue
+    if best.cost != changed.cost { continue }
+    removals = extra + changed.removed - best.removed
+    if found is none or removals < fewest {
+      found = (value, extra)
+      fewest = removals
     }
   }
+
+  found
 }
 
 pub fn Ways.extra(self, is_declared: Bool) -> Size? {

@@ -1,6 +1,6 @@
 // A hierarchy with many different values has to be planned in reasonable time and memory.
 
-import overrides { Existing, Node, group, leaf, plan }
+import overrides { Existing, Node, group, leaf, plan, plan_with_costs }
 import random
 import tasks
 
@@ -17,29 +17,34 @@ test "a thousand sites, each with a value of its own" {
   expect found.cost == 999 and found.remove.size == 2000 and found.add.size == 1000
 }
 
-table Scale | count: Size {
-  one       | 1
-  few       | 12
-  many      | 300
+table Scale {
+  one
+  few
+  many
 }
 
 // Each leaf lists `accepted` values. Each node's parent is among the `reach` nodes before it, so a
 // small reach makes a deep hierarchy.
 type Shape { groups: Scale, leaves: Scale, values: Scale, accepted: Scale, reach: Scale }
 
-fn random_hierarchy(shape: Shape, seed: u64) -> List<Node<Int>> {
+// `counts` has the number that each Scale stands for.
+fn random_hierarchy(shape: Shape, counts: [Size; 3], seed: u64) -> List<Node<Int>> {
+  groups = counts[Int(shape.groups)]
+  values = counts[Int(shape.values)]
+  reach = counts[Int(shape.reach)]
+
   var rng = random.new(seed), nodes = List<Node<Int>>()
-  for at in 0..shape.groups.count + shape.leaves.count {
-    parent = if at == 0 { none } else { some("{at - 1 - rng.below(min(at, shape.reach.count))}") }
-    accepts = List.filled_by(shape.accepted.count, _ => rng.below(shape.values.count))
+  for at in 0..groups + counts[Int(shape.leaves)] {
+    parent = if at == 0 { none } else { some("{at - 1 - rng.below(min(at, reach))}") }
+    accepts = List.filled_by(counts[Int(shape.accepted)], _ => rng.below(values))
     existing: Existing<Int> = match rng.below(10) {
       0 => :pinned(accepts[0])
-      1..=5 => :declared(rng.below(shape.values.count))
+      1..=5 => :declared(rng.below(values))
       else => :nothing
     }
 
     nodes.push(
-      if at < shape.groups.count {
+      if at < groups {
         group("{at}", parent, existing)
       } else {
         leaf("{at}", parent, accepts, existing)
@@ -62,7 +67,7 @@ fn count_values(nodes: [Node<Int>]) -> Size {
 
 // A test measures CPU time in steps, so the verdict is the same on every machine.
 test "no shape takes more than a fixed amount for each node and value" (shape: Shape, seed: u64) {
-  nodes = random_hierarchy(shape, seed)
+  nodes = random_hierarchy(shape, [1, 12, 300], seed)
   value_count = count_values(nodes)
   options = nodes.sum(node => node.accepts?.size else value_count)
   limits = tasks.Limits {
@@ -71,4 +76,11 @@ test "no shape takes more than a fixed amount for each node and value" (shape: S
   }
 
   expect tasks.isolated(limits, () => plan(nodes).choices.size) == nodes.size
+}
+
+// `plan` takes a shortcut that `plan_with_costs` can't, which mustn't show even in the last
+// tie-break or in the order of the alternatives.
+test "plan gives the same answer as a cost of 1 for each change" (shape: Shape, seed: u64) {
+  nodes = random_hierarchy(shape, [1, 3, 25], seed)
+  expect plan(nodes) == plan_with_costs(nodes, (_, _) => 1)
 }
