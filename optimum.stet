@@ -113,7 +113,7 @@ pub spec fn ahead(tree: Tree, values: [ValueId], count: Int, from: Int) -> Total
 
 pub spec fn optimum(tree: Tree) -> Total { ahead(tree, [], 0, 0) }
 
-proof fn best_is_lowest(tree: Tree, id: Int, inherited: ValueId?, count: Int, slot: Int) {
+pub proof fn best_is_lowest(tree: Tree, id: Int, inherited: ValueId?, count: Int, slot: Int) {
   require 0 <= id < tree.nodes.size, 0 <= slot < count <= tree.nodes[id].allowed.size
   claim at_most(
     best_among(tree, id, inherited, count),
@@ -122,6 +122,23 @@ proof fn best_is_lowest(tree: Tree, id: Int, inherited: ValueId?, count: Int, sl
   decreases count
 
   if slot < count - 1 { best_is_lowest(tree, id, inherited, count - 1, slot) }
+}
+
+// When every change costs 1, a node does best with its parent's value or with its own best change.
+pub proof fn same_or_changed(tree: Tree, id: Int, inherited: ValueId, count: Int) {
+  spec same = subtree(tree, id, inherited, inherited)
+  spec changed = plus(best_among(tree, id, none, count), Total { cost: 1 })
+  spec is_allowed_here = any slot in 0..count { tree.nodes[id].allowed[slot] == inherited }
+
+  require tree.costs is :one_per_change
+  require 0 <= id < tree.nodes.size, 1 <= count <= tree.nodes[id].allowed.size
+
+  claim best_among(tree, id, inherited, count)
+    == if is_allowed_here and at_most(same, changed) { same } else { changed }
+
+  decreases count
+
+  if count > 1 { same_or_changed(tree, id, inherited, count - 1) }
 }
 
 pub proof fn no_loss_is_negative(tree: Tree, values: [ValueId], id: Int) {

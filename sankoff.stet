@@ -104,8 +104,22 @@ pub fn best_by_inherited(tree: Tree, id: NodeId, row: [Score]) -> List<Score> {
   changed = best_change(tree, id, row)
   var bests = List.filled(tree.value_count, changed)
   for slot, value in tree.nodes[id].allowed {
+    invariant bests.size == tree.value_count and every inherited, score in bests {
+      if any earlier in 0..slot { tree.nodes[id].allowed[earlier] == inherited } {
+        exact(score) == optimum.best(tree, id, inherited)
+      } else {
+        score == changed
+      }
+    }
+
+    proof bounds.children_are_within(tree, id, value, id + 1)
+    proof optimum.same_or_changed(tree, id, value, row.size)
     unchanged = tree.score_at(id, value, value).plus(row[slot])
     if unchanged.beats(changed) { bests[value] = unchanged }
+  }
+
+  prove every inherited, score in bests { exact(score) == optimum.best(tree, id, inherited) } by {
+    optimum.same_or_changed(tree, id, inherited, row.size)
   }
 
   bests

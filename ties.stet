@@ -2,7 +2,7 @@
 // be exponentially many. A placement is cheapest exactly when each node's value is a cheapest one
 // given its parent's, so one more pass down the tree finds them.
 
-part proofs/ties
+part proofs/ties, proofs/shortcut
 
 import ./bounds
 import ./completion { completed, is_start }
@@ -87,13 +87,10 @@ pub fn find_ties(tree: Tree, below: Below) -> Ties {
 
     var row = List.filled(node.allowed.size, Ways {})
     if node.parent is some(parent) and tree.costs is :one_per_change {
-      mark_same_or_changed(
-        tree,
-        id,
-        below[id],
-        extras_by_value(tree, parent, ties[parent]),
-        edit row,
-      )
+      extras = extras_by_value(tree, parent, ties[parent])
+      proof parent_values_are_reached(tree, id, parent, ties[parent], extras)
+      mark_same_or_changed(tree, id, below[id], extras, edit row)
+      proof marked_under_each_slot(tree, id, parent, ties[parent], extras, row)
     } else if node.parent is some(parent) {
       for slot, inherited in tree.nodes[parent].allowed {
         invariant every at in 0..slot {
@@ -162,18 +159,40 @@ fn mark_if_cheapest(
   slot: Size,
   edit row: [Ways],
 ) {
+  proved require sankoff.is_row(tree, id, scores, id + 1), slot < row.size, row.size == scores.size
+  proved require is_reached(tree, id, inherited, extra_above), is_real_row(tree, id, row)
+  proved require if inherited is some(value) { value < tree.value_count }
+  proved require optimum.exact(best) == optimum.best(tree, id, inherited)
+  claim never panics
+  claim is_marked_at(tree, id, row, inherited, extra_above, slot)
+  claim is_real_row(tree, id, row)
+  claim keeps_marks(old row, row)
+
   node = tree.nodes[id]
   value = node.allowed[slot]
+  proof bounds.children_are_within(tree, id, value, id + 1)
   score = tree.score_at(id, inherited, value).plus(scores[slot])
   if score.cost == best.cost {
+    spec extra = extra_above + score.removed - best.removed
+    proof cheapest_is_real(tree, id, inherited, extra_above, value)
+    proof real_extra_is_small(tree, id, value, node.declares(inherited, value), extra)
+    proof bounds.best_is_within(tree, id, inherited)
     row[slot].mark(node.declares(inherited, value), extra_above + score.removed - best.removed)
   }
 }
 
 // For each value, the fewest extra removals with which the node has it in a cheapest placement.
 fn extras_by_value(tree: Tree, id: NodeId, row: [Ways]) -> List<Size?> {
+  proved require id < tree.nodes.size, row.size == tree.nodes[id].allowed.size
+  claim never panics
+  claim result.size == tree.value_count
+    and are_extras(tree.nodes[id].allowed, row, result, row.size)
+
   var extras = List<Size?>.filled(tree.value_count, none)
   for slot, value in tree.nodes[id].allowed {
+    invariant extras.size == tree.value_count
+      and are_extras(tree.nodes[id].allowed, row, extras, slot)
+
     extras[value] = lesser(extras[value], row[slot].fewest_extra())
   }
 
@@ -189,22 +208,45 @@ fn mark_same_or_changed(
   extras_above: [Size?],
   edit row: [Ways],
 ) {
+  proved require tree.costs is :one_per_change
+  proved require sankoff.is_row(tree, id, scores, id + 1), row.size == scores.size
+  proved require are_reached(tree, id, extras_above), is_real_row(tree, id, row)
+  claim never panics
+  claim is_marked_under_all(tree, id, row, extras_above)
+  claim is_real_row(tree, id, row)
+
   bests = sankoff.best_by_inherited(tree, id, scores)
   for slot, value in tree.nodes[id].allowed {
+    invariant is_real_row(tree, id, row) and has_same_marked(tree, id, row, extras_above, slot)
+
     extra = extras_above[value] else continue
     mark_if_cheapest(tree, id, scores, value, extra, bests[value], slot, edit row)
   }
 
   changed = sankoff.best_change(tree, id, scores)
-  (inherited, extra) = best_to_change_from(bests, changed, extras_above) else return
-  mark_cheapest(tree, id, scores, inherited, extra, edit row)
+  proof prices_are_small(tree, id, bests, changed, extras_above)
+  start = best_to_change_from(bests, changed, extras_above)
+  if start is some((inherited, extra)) {
+    mark_cheapest(tree, id, scores, inherited, extra, edit row)
+  }
+
+  proof one_change_covers_all(tree, id, row, bests, changed, extras_above, start)
 }
 
 // Of the parent's values under which a change is cheapest, returns the one that then leads to the
 // fewest removals, with its own extra removals.
 fn best_to_change_from(bests: [Score], changed: Score, extras: [Size?]) -> (ValueId, Size)? {
+  proved require extras.size == bests.size, has_small_counts(bests, changed)
+  claim never panics
+  claim is_best_start(bests, changed, extras, result, bests.size)
+
   var found: (ValueId, Size)? = none, fewest = 0
   for value, best in bests {
+    invariant is_best_start(bests, changed, extras, found, value)
+    invariant if found is some((from, above)) {
+      fewest == above + changed.removed - bests[from].removed
+    }
+
     extra = extras[value] else continue
     if best.cost != changed.cost { continue }
     removals = extra + changed.removed - best.removed

@@ -13,14 +13,28 @@ spec fn is_marked(
   count: Int,
 ) -> Bool {
   node = tree.nodes.get(id) else return false
-  best = optimum.best(tree, id, inherited)
-  row.size == node.allowed.size and every slot, value in node.allowed {
-    if slot < count and optimum.subtree(tree, id, inherited, value).cost == best.cost {
-      row[slot].has(
-        node.is_pinned or inherited != value,
-        extra_above + optimum.subtree(tree, id, inherited, value).removed - best.removed,
-      )
-    }
+  row.size == node.allowed.size and every slot in 0..row.size {
+    if slot < count { is_marked_at(tree, id, row, inherited, extra_above, slot) }
+  }
+}
+
+spec fn is_marked_at(
+  tree: Tree,
+  id: Int,
+  row: [Ways],
+  inherited: ValueId?,
+  extra_above: Int,
+  slot: Int,
+) -> Bool {
+  node = tree.nodes.get(id) else return false
+  value = node.allowed.get(slot) else return false
+  ways = row.get(slot) else return false
+  gap = optimum.minus(
+    optimum.subtree(tree, id, inherited, value),
+    optimum.best(tree, id, inherited),
+  )
+  if gap.cost == 0 {
+    ways.has(node.is_pinned or inherited != value, extra_above + gap.removed)
   }
 }
 
