@@ -89,7 +89,6 @@ pub fn best_change(tree: Tree, id: NodeId, row: [Score]) -> Score {
   claim never panics
   claim exact(result) == optimum.plus(optimum.best(tree, id, none), Total { cost: 1 })
 
-  proof bounds.best_is_within(tree, id, none)
   best_pick(tree, id, row, none).score.plus(Score { cost: 1 })
 }
 

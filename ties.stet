@@ -176,7 +176,6 @@ fn mark_if_cheapest(
     spec extra = extra_above + score.removed - best.removed
     proof cheapest_is_real(tree, id, inherited, extra_above, value)
     proof real_extra_is_small(tree, id, value, node.declares(inherited, value), extra)
-    proof bounds.best_is_within(tree, id, inherited)
     row[slot].mark(node.declares(inherited, value), extra_above + score.removed - best.removed)
   }
 }
@@ -190,9 +189,6 @@ fn extras_by_value(tree: Tree, id: NodeId, row: [Ways]) -> List<Size?> {
 
   var extras = List<Size?>.filled(tree.value_count, none)
   for slot, value in tree.nodes[id].allowed {
-    invariant extras.size == tree.value_count
-      and are_extras(tree.nodes[id].allowed, row, extras, slot)
-
     extras[value] = lesser(extras[value], row[slot].fewest_extra())
   }
 
@@ -217,6 +213,7 @@ fn mark_same_or_changed(
 
   bests = sankoff.best_by_inherited(tree, id, scores)
   for slot, value in tree.nodes[id].allowed {
+    // The values so far are marked for when the parent has the same one.
     invariant is_real_row(tree, id, row) and has_same_marked(tree, id, row, extras_above, slot)
 
     extra = extras_above[value] else continue
@@ -224,7 +221,7 @@ fn mark_same_or_changed(
   }
 
   changed = sankoff.best_change(tree, id, scores)
-  proof prices_are_small(tree, id, bests, changed, extras_above)
+  proof bounds.best_is_within(tree, id, none)
   start = best_to_change_from(bests, changed, extras_above)
   if start is some((inherited, extra)) {
     mark_cheapest(tree, id, scores, inherited, extra, edit row)
@@ -242,7 +239,6 @@ fn best_to_change_from(bests: [Score], changed: Score, extras: [Size?]) -> (Valu
 
   var found: (ValueId, Size)? = none, fewest = 0
   for value, best in bests {
-    invariant is_best_start(bests, changed, extras, found, value)
     invariant if found is some((from, above)) {
       fewest == above + changed.removed - bests[from].removed
     }

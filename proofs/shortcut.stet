@@ -70,18 +70,6 @@ spec fn are_bests(tree: Tree, id: Int, bests: [Score], changed: Score) -> Bool {
     and every inherited, best in bests { optimum.exact(best) == optimum.best(tree, id, inherited) }
 }
 
-proof fn prices_are_small(tree: Tree, id: Int, bests: [Score], changed: Score, extras: [Size?]) {
-  require 0 <= id < tree.nodes.size,
-    are_bests(tree, id, bests, changed),
-    bests.size == tree.value_count
-  claim has_small_counts(bests, changed)
-
-  bounds.best_is_within(tree, id, none)
-  prove every inherited, best in bests { 0 <= best.removed <= tree.nodes.size } by {
-    bounds.best_is_within(tree, id, inherited)
-  }
-}
-
 proof fn parent_values_are_reached(
   tree: Tree,
   id: Int,
