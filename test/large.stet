@@ -49,5 +49,7 @@ fn main() {
   run("1,000 devices, 20 sites, 5 values", fleet(1000, 20, 5), 16, 1000)
   run("1,000,000 devices, 1,000 sites, 20 values", fleet(1_000_000, 1000, 20), 950, 1_000_000)
   run("1,000 devices, 20 sites, 1,000 values", all_different(1000, 20), 999, 1)
+  run("10,000 devices, 20 sites, 10,000 values", all_different(10_000, 20), 9999, 1)
+  run("20,000 devices, 2,000 sites, 2,000 values", fleet(20_000, 2000, 2000), 1999, 20_000)
   run("500,000 groups deep, 2 values", chain(500_000), 1, 0)
 }
