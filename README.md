@@ -50,15 +50,21 @@ A `Plan` has its `cost`, the lists `keep`, `remove` and `add`, and a `Choice` fo
 - **A `Choice` lists its `alternatives`:** each other value, declared or inherited, that the node has in some equally cheap placement, and how many more declarations that would disturb. `is_forced()` says that there are none, and `is_value_forced()` that none has another value. An alternative may need changes at other nodes, so you can't mix them freely.
 
 ## Size
-With k different values, a group takes k² steps, a leaf k for each value that it accepts, and the table of costs 8k² bytes. So the number of values matters far more than the number of nodes, and depth doesn't matter at all.
+The number of different values, k, matters as much as the number of nodes. Depth doesn't matter at all.
+- **`plan`** takes k steps for each node. Each group needs about 60 bytes for each value.
+- **`plan_with_costs`** takes k² steps for each group, and for a leaf k for each value that it accepts. Its table of costs needs another 8k² bytes. So use `plan` if every change costs the same.
 
-| Leaves | Groups | Values | Time on one core |
-|-:|-:|-:|-:|
-| 1,000 | 20 | 5 | 0.4 ms |
-| 1,000,000 | 1,000 | 20 | 0.5 s |
-| 1,000 | 20 | 1,000 | 0.3 s |
-| 1,000 | 500 | 1,000 | 11 s |
-| 10,000 | 20 | 10,000 | 53 s, in 1.3 GB |
+These times are on one core. The costs were the distances between numbers, and costs with many ties can take three times as long.
+
+| Leaves | Groups | Values | `plan` | `plan_with_costs` |
+|-:|-:|-:|-:|-:|
+| 1,000 | 20 | 5 | 0.7 ms | 0.7 ms |
+| 1,000,000 | 1,000 | 20 | 0.6 s | 0.6 s |
+| 1,000 | 500 | 1,000 | 0.06 s | 3 s |
+| 10,000 | 20 | 10,000 | 1 s | 17 s, in 1.3 GB |
+| 20,000 | 2,000 | 2,000 | 1 s | 1 min |
+| 50,000 | 5,000 | 5,000 | 6 s, in 1.4 GB | not tried |
+| 100,000 | 20 | 100,000 | 3 min | needs 80 GB |
 
 ## What's proved
 These are proved of `plan` and `plan_with_costs` themselves, in terms of your own nodes, for every list of nodes and every table of costs.
@@ -76,7 +82,7 @@ These are proved of `plan` and `plan_with_costs` themselves, in terms of your ow
 **The alternatives are exact.**
 - Whatever an equally cheap rival does at a node is the choice there or one of its alternatives.
 - Each alternative is listed once, differs from the choice, and is taken by some equally cheap rival. Its `extra_removals` is the fewest that any such rival needs.
-- So `is_forced()` is true just when every cheapest placement does the same at that node, and `is_value_forced()` just when they all give it the same value.
+- So `is_forced()` is true just when every cheapest rival does the same at that node, and `is_value_forced()` just when they all give it the same value.
 
 **You get a plan or a true reason.**
 - A call comes to an end and doesn't panic, as long as your cost function does the same and memory lasts.
@@ -84,6 +90,7 @@ These are proved of `plan` and `plan_with_costs` themselves, in terms of your ow
 - A repeated name, a missing parent, a cycle or a negative cost never gets a plan.
 
 ### Where the proofs stop
+- **A value that you don't mention is never tried.** With your own costs, one that lies between two others may be cheaper for a group, so list it in `other_values`. "Forced" is also only among the values that you mention.
 - **They're checked for Int and Text values,** and the step to `is_forced()` and `is_value_forced()` for Int. The search in the middle works on numbers, so its proofs hold for any type. The code around it is the same for your own type, but isn't proved for it.
 - **They take the cost function to be a table:** it has no effects, and gives the same answer for the same two values.
 
@@ -94,6 +101,7 @@ The statements are in promises.stet and refusals.stet, in terms that labeling.st
 - That `keep`, `remove` and `add` are in the order of the nodes.
 - The wording of each `Problem`.
 - That the cost function is called once for each ordered pair of different values.
+- That `plan`'s time and memory grow no faster than Size says (tests/growth.tests).
 - That a program can be released with a type of its own and a cost function that has effects (test/importer.sh). With any type, indexes and sums that the compiler doesn't see to be safe are checked at run time.
 
-tests/model.tests compares whole plans, with that tie-break and that order, against a model that tries every placement on random hierarchies of up to six nodes. It shares nothing with the code or the claims, so it also checks that they say what's meant. test/large.stet checks known answers on a million nodes. The times above were measured, and nothing checks them.
+tests/model.tests compares whole plans, with that tie-break and that order, against a model that tries every placement on random hierarchies of up to six nodes. It shares nothing with the code or the claims, so it also checks that they say what's meant. On larger ones, `plan` is compared with `plan_with_costs`, and test/large.stet checks known answers on a million nodes. The times in the table were measured, and nothing checks them.
