@@ -66,6 +66,28 @@ pub fn number<V: Key + Copy>(nodes: [Node<V>], other_values: [V]) -> Numbering<V
 
   claim if fails problem { is_true_of_nodes(nodes, other_values, problem) }
 
+  Outline { ids, order, parent_ids } = take outline(nodes)
+  (tree_nodes, values) = number_values(nodes, other_values, order, parent_ids)
+
+  tree = Tree { nodes: tree_nodes, value_count: values.size, costs: :one_per_change }
+  Numbering { tree, ids, values, order: proof_only(order) }
+}
+
+pub fn Numbering.set_costs(edit self, cost: fn(V, V) -> Int) fails Problem {
+  // allow(slow-guard): checking the size of each row is less work than filling it.
+  @tree.costs = :listed(cost_table(@values, cost))
+}
+
+// The shape of a hierarchy, with numbers that put each parent before its children. `ids` and
+// `parent_ids` are by the caller's positions, and `order` leads back to those from the numbers.
+pub data Outline { ids: List<NodeId>, order: List<Size>, parent_ids: List<NodeId?> }
+
+pub fn outline<V>(nodes: [Node<V>]) -> Outline fails Problem {
+  claim terminates
+  claim never panics
+  claim if succeeds { is_outline(nodes, result) }
+  claim if fails problem { is_true_of_shape(nodes, problem) }
+
   parents = parent_positions(nodes)
   order = parents_first(nodes, parents)
   var ids = List<NodeId>.filled(nodes.size, 0)
@@ -78,15 +100,7 @@ pub fn number<V: Key + Copy>(nodes: [Node<V>], other_values: [V]) -> Numbering<V
   prove are_inverses(ids, order, nodes.size)
 
   parent_ids = parents.map(parent => parent.map(position => ids[position]))
-  (tree_nodes, values) = number_values(nodes, other_values, order, parent_ids)
-
-  tree = Tree { nodes: tree_nodes, value_count: values.size, costs: :one_per_change }
-  Numbering { tree, ids, values, order: proof_only(order) }
-}
-
-pub fn Numbering.set_costs(edit self, cost: fn(V, V) -> Int) fails Problem {
-  // allow(slow-guard): checking the size of each row is less work than filling it.
-  @tree.costs = :listed(cost_table(@values, cost))
+  Outline { ids, order, parent_ids }
 }
 
 fn parent_positions<V>(nodes: [Node<V>]) -> List<Size?> fails Problem {

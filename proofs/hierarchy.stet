@@ -31,6 +31,19 @@ pub spec fn is_copy<V: Equal>(nodes: [Node<V>], numbering: Numbering<V>) -> Bool
     }
 }
 
+pub spec fn is_outline<V>(nodes: [Node<V>], shape: Outline) -> Bool {
+  nodes.all_distinct(node => node.name)
+    and are_inverses(shape.ids, shape.order, nodes.size)
+    and shape.parent_ids.size == nodes.size
+    and every at, node in nodes {
+      if parent_of(nodes, at) is some(parent) {
+        shape.parent_ids[at] == shape.ids[parent] and shape.ids[parent] < shape.ids[at]
+      } else {
+        node.parent is none and shape.parent_ids[at] is none
+      }
+    }
+}
+
 pub spec fn are_inverses(ids: [Size], order: [Size], size: Int) -> Bool {
   ids.size == size
     and order.size == size
@@ -64,6 +77,17 @@ pub spec fn is_true_of_nodes<V: Equal>(
 ) -> Bool {
   problem is not :negative_cost(_) | :cost_too_large
     and refusals.is_true(nodes, (_, _) => 0, other_values, problem)
+}
+
+pub spec fn is_true_of_shape<V>(nodes: [Node<V>], problem: Problem) -> Bool {
+  match problem {
+    :duplicate_name(name) => is_repeated(nodes, name)
+    :unknown_parent(name) => any node in nodes {
+      node.name == name and lacks_its_parent(nodes, node)
+    }
+    :cycle(name) => any at, node in nodes { node.name == name and is_own_ancestor(nodes, at) }
+    else => false
+  }
 }
 
 spec fn is_true_of_node<V: Equal>(node: Node<V>, has_no_values: Bool, problem: Problem) -> Bool {
