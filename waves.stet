@@ -1,0 +1,64 @@
+// Orders the steps of a rollout, on a numbered tree. The order doesn't depend on the values, but
+// only on which nodes declare one now and at the end.
+
+import ./tree as numbered { NodeId }
+
+// What a rollout does to one node's declaration.
+pub table Change | declares_now: Bool | declares_at_end: Bool | is_step: Bool {
+  nothing        | false              | false                 | false
+  keep           | true               | true                  | false
+  add            | false              | true                  | true
+  remove         | true               | false                 | true
+  replace        | true               | true                  | true
+}
+
+pub data Node { parent: NodeId?, is_leaf: Bool, change: Change }
+
+pub data Tree { nodes: List<Node> }
+  where every id, node in nodes {
+    if node.parent is some(parent) { parent < id }
+  }
+
+// What the nodes under one node need of it.
+// - `has_heir` says that it's a leaf, or that it's above one with nothing declared in between, now
+//   or at the end. An heir goes from its old source to its new one when this node's step lands.
+// - `hold` is the number of waves for which some leaf still relies on the node's present source.
+type Needs { has_heir: Bool, hold: Size = 0 }
+
+// An addition with an heir has to land before anything changes between it and the heir's present
+// source, or at that source.
+fn needs_from_below(tree: Tree) -> List<Needs> {
+  var needs = tree.nodes.map(node => Needs { has_heir: node.is_leaf })
+  for id, node in reverse tree.nodes {
+    parent = node.parent else continue
+    if node.change.declares_now { continue }
+
+    Needs { has_heir, hold } = needs[id]
+    if has_heir and node.change is :nothing { needs[parent].has_heir = true }
+    needs[parent].hold = max(needs[parent].hold, hold + Int(has_heir and node.change is :add))
+  }
+
+  needs
+}
+
+// Returns the earliest safe wave for each node's step, counted from 0, or none if it has no step.
+// A removal with an heir has to wait until the node would inherit from its final source.
+pub fn earliest(tree: Tree) -> List<Size?> {
+  needs = needs_from_below(tree)
+  var waves = List<Size?>()
+  var settled = List<Size>()  // The number of waves until a node is sure to have its final source.
+  for id, node in tree.nodes {
+    Needs { has_heir, hold } = needs[id]
+    above = if node.parent is some(parent) { settled[parent] } else { 0 }
+    wave = if has_heir and node.change is :remove { max(hold, above) } else { hold }
+    waves.push(if node.change.is_step { wave } else { none })
+    settled.push(match node.change {
+      :nothing => above
+      :keep => 0
+      :add | :replace => wave + 1
+      :remove => max(above, wave + 1)
+    })
+  }
+
+  waves
+}
