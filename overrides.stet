@@ -3,7 +3,7 @@
 
 pub module
 
-part proofs/edits, proofs/cheapest, proofs/alternatives
+part rollout, proofs/edits, proofs/cheapest, proofs/alternatives
 
 import ./completion
 import ./hierarchy
@@ -16,6 +16,7 @@ import ./search
 import ./ties
 import ./translation
 import ./tree as numbered { ValueId }
+import ./waves
 
 pub type Node<V> = hierarchy.Node<V>
 pub type Existing<V> = hierarchy.Existing<V>

@@ -62,3 +62,15 @@ pub fn earliest(tree: Tree) -> List<Size?> {
 
   waves
 }
+
+// Lists the positions in each wave, in order, given the wave for each position.
+pub fn gather(wave_at: [Size?]) -> List<List<Size>> {
+  var waves = List<List<Size>>()
+  for at, slot in wave_at {
+    wave = slot else continue
+    waves.grow_to(wave + 1, [])
+    waves[wave].push(at)
+  }
+
+  waves
+}

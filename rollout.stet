@@ -1,0 +1,48 @@
+// Turns a plan into waves of steps that are safe to apply to a live hierarchy.
+
+part of overrides
+
+// The node declares `from` now, and `to` once the step has landed.
+pub data Step<V> { node: Text, from: V?, to: V? }
+
+// Returns what's left to do to bring `nodes`, as they are now, to the plan's end. A wave's steps
+// may land in any order, and the next wave starts once they all have. Wherever that stops, each
+// leaf has the value that it has now or its final one.
+pub fn rollout<V: Key + Copy + Owned>(nodes: [Node<V>], plan: Plan<V>) -> List<List<Step<V>>>
+    fails Problem {
+  outline = hierarchy.outline(nodes)
+  targets = targets_for(nodes, plan)
+  tree = waves.Tree {
+    nodes: outline.order.map(at => waves.Node {
+      parent: outline.parent_ids[at],
+      is_leaf: nodes[at].accepts is not none,
+      change: change_to(nodes[at], targets[at]),
+    }),
+  }
+
+  earliest = waves.earliest(tree)
+  waves.gather(outline.ids.map(id => earliest[id])).map(wave => {
+    wave.map(at => {
+      Step<V> { node: nodes[at].name, from: nodes[at].existing.value(), to: targets[at] }
+    })
+  })
+}
+
+// What each node declares at the plan's end.
+fn targets_for<V: Key + Copy + Owned>(nodes: [Node<V>], plan: Plan<V>) -> List<V?> {
+  kept = by_node(plan.keep)
+  added = by_node(plan.add)
+  nodes.map(node => added.get(node.name) else kept.get(node.name))
+}
+
+fn by_node<V: Copy + Owned>(declarations: [Declaration<V>]) -> Map<Str, V> {
+  var values = Map<Str, V>()
+  for it in declarations { _ = values.get_or_insert(it.node, it.value) }
+  values
+}
+
+fn change_to<V: Equal>(node: Node<V>, target: V?) -> waves.Change {
+  existing = node.existing.value() else return if target is none { :nothing } else { :add }
+  wanted = target else return :remove
+  if wanted == existing { :keep } else { :replace }
+}

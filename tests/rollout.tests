@@ -1,0 +1,77 @@
+import overrides { Node, Step, group, leaf, plan, plan_with_costs, rollout }
+
+fn shown(value: Text?) -> Text { value else "-" }
+
+fn written_step(step: Step<Text>) -> Text { "{step.node} {shown(step.from)}>{shown(step.to)}" }
+
+// A step is written as "node from>to", with "-" for no value.
+fn written(waves: [List<Step<Text>>]) -> List<Text> {
+  waves.map(wave => wave.map(written_step).join(", "))
+}
+
+fn from_the_start(nodes: [Node<Text>]) -> List<Text> { written(rollout(nodes, plan(nodes))) }
+
+// A leaf that carries its own copy of the only value that it accepts.
+fn device(name: Str, parent: Str, value: Str) -> Node<Text> {
+  leaf<Text>(name, parent, [value], :declared(value))
+}
+
+// Its plan moves the default x down to s, so that y can be the default.
+fn fleet() -> List<Node<Text>> {
+  [
+    group("t", existing: :declared("x")),
+    group("s", "t"),
+    leaf("a", "s", ["x"]),
+    leaf("b", "s", ["x"]),
+    device("c", "t", "y"),
+    device("d", "t", "y"),
+    device("e", "t", "y"),
+  ]
+}
+
+test "a default is added before the copies go, and a pin has no step" {
+  expect from_the_start([
+    group("all"),
+    leaf("a", "all", ["utc"], :declared("utc")),
+    leaf("b", "all", ["utc", "gmt"], :declared("gmt")),
+    leaf("c", "all", ["cet"], :pinned("cet")),
+  ]) == ["all ->utc", "a utc>-, b gmt>-"]
+}
+
+test "a default is replaced in one step, once its leaves no longer need it" {
+  expect from_the_start(fleet()) == ["s ->x", "t x>y", "c y>-, d y>-, e y>-"]
+}
+
+test "a copy stays until the wrong value above it has gone" {
+  expect from_the_start([
+    group("t", existing: :declared("x")),
+    group("g", "t", :declared("y")),
+    device("a", "g", "x"),
+    device("b", "t", "x"),
+    group("e", "t", :declared("z")),
+  ]) == ["g y>-, b x>-, e z>-", "a x>-"]
+}
+
+test "an exception is added before the default that it overrides" {
+  expect from_the_start([
+    group("t"),
+    leaf("a", "t", ["x"]),
+    leaf("b", "t", ["x"]),
+    leaf("c", "t", ["y"]),
+  ]) == ["c ->y", "t ->x"]
+}
+
+test "steps are in the order of the nodes, even if children come first" {
+  expect from_the_start(fleet().reversed()) == ["s ->x", "t x>y", "e y>-, d y>-, c y>-"]
+}
+
+test "a plan with costs of its own may bring in a value that no node mentions" {
+  nodes: List<Node<Text>> = [group("t"), leaf("a", "t", ["x"]), leaf("b", "t", ["y"])]
+  found = plan_with_costs(nodes, (from, _) => if from == "z" { 1 } else { 9 }, ["z"])
+  expect written(rollout(nodes, found)) == ["a ->x, b ->y", "t ->z"]
+}
+
+test "with nothing to do there are no waves" {
+  expect from_the_start([]) == []
+  expect from_the_start([group("t", existing: :declared("x")), leaf("a", "t", ["x"])]) == []
+}
