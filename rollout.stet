@@ -5,11 +5,28 @@ part of overrides
 // The node declares `from` now, and `to` once the step has landed.
 pub data Step<V> { node: Text, from: V?, to: V? }
 
+// Why a hierarchy that's sound in itself gets no rollout. A Text is the name of a node.
+pub type Refusal = limit_too_low(Int)
+
+Refusal is Shown {
+  fn text(self) -> Text {
+    match self {
+      :limit_too_low(limit) => "a wave is limited to {limit} steps, which is less than 1"
+    }
+  }
+}
+
 // Returns what's left to do to bring `nodes`, as they are now, to the plan's end. A wave's steps
 // may land in any order, and the next wave starts once they all have. Wherever that stops, each
-// leaf has the value that it has now or its final one.
-pub fn rollout<V: Key + Copy + Owned>(nodes: [Node<V>], plan: Plan<V>) -> List<List<Step<V>>>
-    fails Problem {
+// leaf has the value that it has now or its final one. No wave has more than `limit` steps.
+pub fn rollout<V: Key + Copy + Owned>(
+  nodes: [Node<V>],
+  plan: Plan<V>,
+  limit: Int? = none,
+) -> List<List<Step<V>>> fails Problem | Refusal {
+  most = limit else Int.max_value()
+  if most < 1 { fail Refusal.limit_too_low(most) }
+
   outline = hierarchy.outline(nodes)
   targets = targets_for(nodes, plan)
   tree = waves.Tree {
@@ -21,7 +38,8 @@ pub fn rollout<V: Key + Copy + Owned>(nodes: [Node<V>], plan: Plan<V>) -> List<L
   }
 
   earliest = waves.earliest(tree)
-  waves.gather(outline.ids.map(id => earliest[id])).map(wave => {
+  whole = waves.gather(outline.ids.map(id => earliest[id]))
+  waves.cut(whole, most).map(wave => {
     wave.map(at => {
       Step<V> { node: nodes[at].name, from: nodes[at].existing.value(), to: targets[at] }
     })

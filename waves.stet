@@ -74,3 +74,15 @@ pub fn gather(wave_at: [Size?]) -> List<List<Size>> {
 
   waves
 }
+
+// Cuts each wave that's over the limit into full waves and a last one with the rest.
+pub fn cut(waves: [List<Size>], limit: Int) -> List<List<Size>> {
+  require limit >= 1
+
+  var parts = List<List<Size>>()
+  for wave in waves {
+    for part in wave.chunks(limit) { parts.push(part) }
+  }
+
+  parts
+}

@@ -1,4 +1,4 @@
-import overrides { Node, Step, group, leaf, plan, plan_with_costs, rollout }
+import overrides { Node, Refusal, Step, group, leaf, plan, plan_with_costs, rollout }
 
 fn shown(value: Text?) -> Text { value else "-" }
 
@@ -74,4 +74,17 @@ test "a plan with costs of its own may bring in a value that no node mentions" {
 test "with nothing to do there are no waves" {
   expect from_the_start([]) == []
   expect from_the_start([group("t", existing: :declared("x")), leaf("a", "t", ["x"])]) == []
+}
+
+test "a limit cuts a large wave in order, and never joins small ones" {
+  found = plan(fleet())
+  expect written(rollout(fleet(), found, limit: 2)) == ["s ->x", "t x>y", "c y>-, d y>-", "e y>-"]
+  expect written(rollout(fleet(), found, limit: 1)) == ["s ->x", "t x>y", "c y>-", "d y>-", "e y>-"]
+  expect rollout(fleet(), found, limit: each(3, 4, Int.max_value())) == rollout(fleet(), found)
+}
+
+test "a limit below 1 is refused, even with nothing to do" {
+  nodes = each(fleet(), [])
+  limit = each(0, -1, Int.min_value())
+  expect rollout(nodes, plan(nodes), limit) fails Refusal.limit_too_low(limit)
 }
