@@ -103,6 +103,13 @@ pub fn outline<V>(nodes: [Node<V>]) -> Outline fails Problem {
   Outline { ids, order, parent_ids }
 }
 
+// Refuses a leaf as `number` does, without numbering any values.
+pub fn check_leaf<V: Equal>(node: Node<V>) fails Problem {
+  accepted = node.accepts else return
+  if accepted.is_empty() { fail :accepts_nothing(node.name) }
+  if node.existing is :pinned(pin) and not accepted.has(pin) { fail :unacceptable_pin(node.name) }
+}
+
 fn parent_positions<V>(nodes: [Node<V>]) -> List<Size?> fails Problem {
   claim never panics
   claim if succeeds {

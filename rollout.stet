@@ -6,12 +6,22 @@ part of overrides
 pub data Step<V> { node: Text, from: V?, to: V? }
 
 // Why a hierarchy that's sound in itself gets no rollout. A Text is the name of a node.
-pub type Refusal = limit_too_low(Int)
+pub type Refusal =
+  | limit_too_low(Int)
+  | unexpected_declaration(Text)
+  | changes_pin(Text)
+  | ends_without_value(Text)
+  | ends_unaccepted(Text)
 
 Refusal is Shown {
   fn text(self) -> Text {
     match self {
       :limit_too_low(limit) => "a wave is limited to {limit} steps, which is less than 1"
+      :unexpected_declaration(name) =>
+        "what \"{name}\" declares is neither what the plan started from nor what it ends with"
+      :changes_pin(name) => "the plan changes or removes the pinned declaration of \"{name}\""
+      :ends_without_value(name) => "\"{name}\" would end with no value"
+      :ends_unaccepted(name) => "\"{name}\" would end with a value that it doesn't accept"
     }
   }
 }
@@ -28,6 +38,8 @@ pub fn rollout<V: Key + Copy + Owned>(
   if most < 1 { fail Refusal.limit_too_low(most) }
 
   outline = hierarchy.outline(nodes)
+  for at in outline.order { hierarchy.check_leaf(nodes[at]) }
+
   targets = targets_for(nodes, plan)
   tree = waves.Tree {
     nodes: outline.order.map(at => waves.Node {
@@ -37,6 +49,7 @@ pub fn rollout<V: Key + Copy + Owned>(
     }),
   }
 
+  check_leaves(nodes, targets, outline, waves.find_sources(tree))
   earliest = waves.earliest(tree)
   whole = waves.gather(outline.ids.map(id => earliest[id]))
   waves.cut(whole, most).map(wave => {
@@ -46,11 +59,23 @@ pub fn rollout<V: Key + Copy + Owned>(
   })
 }
 
-// What each node declares at the plan's end.
-fn targets_for<V: Key + Copy + Owned>(nodes: [Node<V>], plan: Plan<V>) -> List<V?> {
+// What each node declares at the plan's end. A node that isn't there yet has to be where the plan
+// started, and unpinned. The plan starts and ends with nothing on a node that it doesn't know.
+fn targets_for<V: Key + Copy + Owned>(nodes: [Node<V>], plan: Plan<V>) -> List<V?> fails Refusal {
   kept = by_node(plan.keep)
+  removed = by_node(plan.remove)
   added = by_node(plan.add)
-  nodes.map(node => added.get(node.name) else kept.get(node.name))
+  nodes.map(node => {
+    existing = node.existing.value()
+    start = removed.get(node.name) else kept.get(node.name)
+    target = added.get(node.name) else kept.get(node.name)
+    if existing != target {
+      if existing != start { fail Refusal.unexpected_declaration(node.name) }
+      if node.existing is :pinned(_) { fail Refusal.changes_pin(node.name) }
+    }
+
+    target
+  })
 }
 
 fn by_node<V: Copy + Owned>(declarations: [Declaration<V>]) -> Map<Str, V> {
@@ -63,4 +88,18 @@ fn change_to<V: Equal>(node: Node<V>, target: V?) -> waves.Change {
   existing = node.existing.value() else return if target is none { :nothing } else { :add }
   wanted = target else return :remove
   if wanted == existing { :keep } else { :replace }
+}
+
+fn check_leaves<V: Key + Copy + Owned>(
+  nodes: [Node<V>],
+  targets: [V?],
+  outline: hierarchy.Outline,
+  sources: [waves.Sources],
+) fails Refusal {
+  for at, node in nodes {
+    accepted = node.accepts else continue
+    source = sources[outline.ids[at]].at_end else fail :ends_without_value(node.name)
+    to = targets[outline.order[source]] else panic("a source declares a value")
+    if not accepted.has(to) { fail :ends_unaccepted(node.name) }
+  }
 }

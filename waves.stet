@@ -19,6 +19,21 @@ pub data Tree { nodes: List<Node> }
     if node.parent is some(parent) { parent < id }
   }
 
+// The nearest node at or above a node that declares a value, now and at the end.
+pub data Sources { now: NodeId? = none, at_end: NodeId? = none }
+
+pub fn find_sources(tree: Tree) -> List<Sources> {
+  var found = List<Sources>()
+  for id, node in tree.nodes {
+    var sources = if node.parent is some(parent) { found[parent] } else { Sources {} }
+    if node.change.declares_now { sources.now = id }
+    if node.change.declares_at_end { sources.at_end = id }
+    found.push(sources)
+  }
+
+  found
+}
+
 // What the nodes under one node need of it.
 // - `has_heir` says that it's a leaf, or that it's above one with nothing declared in between, now
 //   or at the end. An heir goes from its old source to its new one when this node's step lands.

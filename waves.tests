@@ -35,3 +35,9 @@ test "waits add up when every node is a leaf" {
   for edit node in nodes { node.is_leaf = true }
   expect earliest(Tree { nodes }) == [0, 1, 2, 1, 0]
 }
+
+test "a node's sources are the nearest declarations, now and at the end" {
+  found = find_sources(chain([:nothing, :add, :remove, :nothing, :replace]))
+  expect found.map(sources => sources.now) == [none, none, 2, 2, 4]
+  expect found.map(sources => sources.at_end) == [none, 1, 1, 1, 4]
+}

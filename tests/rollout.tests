@@ -1,4 +1,6 @@
-import overrides { Node, Refusal, Step, group, leaf, plan, plan_with_costs, rollout }
+import overrides {
+  Existing, Node, Problem, Refusal, Step, group, leaf, plan, plan_with_costs, rollout,
+}
 
 fn shown(value: Text?) -> Text { value else "-" }
 
@@ -87,4 +89,71 @@ test "a limit below 1 is refused, even with nothing to do" {
   nodes = each(fleet(), [])
   limit = each(0, -1, Int.min_value())
   expect rollout(nodes, plan(nodes), limit) fails Refusal.limit_too_low(limit)
+}
+
+// The fleet, in which these nodes now have other declarations.
+fn fleet_with(changes: [(Str, Existing<Text>)]) -> List<Node<Text>> {
+  var nodes = fleet()
+  for (name, existing) in changes {
+    for edit node in nodes {
+      if node.name == name { node.existing = existing }
+    }
+  }
+
+  nodes
+}
+
+fn resumed(nodes: [Node<Text>]) -> List<Text> { written(rollout(nodes, plan(fleet()))) }
+
+test "an interrupted rollout gives only what's left" {
+  var done: List<(Str, Existing<Text>)> = [
+    ("s", :declared("x")),
+    ("t", :declared("y")),
+    ("d", :nothing),
+  ]
+  expect resumed(fleet_with(done)) == ["c y>-, e y>-"]
+
+  done.extend([("c", :nothing), ("e", :nothing)])
+  expect resumed(fleet_with(done)) == []
+}
+
+test "a node that has gone is ignored, and a new one gets no step" {
+  nodes = fleet().filter(node => node.name != "e") + [leaf<Text>("f", "t", ["x", "y"])]
+  expect resumed(nodes) == ["s ->x", "t x>y", "c y>-, d y>-"]
+}
+
+test "a declaration that the plan neither started from nor ends with is refused" {
+  expect resumed(fleet_with([("c", :declared("z"))])) fails Refusal.unexpected_declaration("c")
+  expect resumed(fleet_with([("t", :nothing)])) fails Refusal.unexpected_declaration("t")
+  expect resumed(fleet_with([("t", :pinned("z"))])) fails Refusal.unexpected_declaration("t")
+  expect resumed(fleet() + [device("f", "t", "y")]) fails Refusal.unexpected_declaration("f")
+}
+
+test "a new pin is refused only if a step would touch it" {
+  expect resumed(fleet_with([("c", :pinned("y"))])) fails Refusal.changes_pin("c")
+  expect resumed(fleet_with([("t", :pinned("x"))])) fails Refusal.changes_pin("t")
+  expect resumed(fleet_with([("s", :pinned("x"))])) == ["t x>y", "c y>-, d y>-, e y>-"]
+}
+
+test "a leaf that would end without a value that it accepts is refused" {
+  expect resumed(fleet() + [leaf<Text>("f", "s", ["y"])]) fails Refusal.ends_unaccepted("f")
+  expect resumed(fleet() + [leaf<Text>("f", none, ["y"])]) fails Refusal.ends_without_value("f")
+}
+
+test "a group may end with no value, even if there are no values at all" {
+  expect resumed([group("spare")]) == []
+}
+
+test "a malformed hierarchy is refused as it is in planning" {
+  (extra, problem) = each<(Node<Text>, Problem)>(
+    (device("a", "t", "x"), :duplicate_name("a")),
+    (device("f", "u", "x"), :unknown_parent("f")),
+    (device("f", "f", "x"), :cycle("f")),
+    (leaf("f", "t", []), :accepts_nothing("f")),
+    (leaf("f", "t", ["x"], :pinned("y")), :unacceptable_pin("f")),
+  )
+
+  nodes = fleet_with([("c", :declared("z"))]) + [extra]
+  expect plan(nodes) fails (problem)
+  expect resumed(nodes) fails Problem(problem)
 }
