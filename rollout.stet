@@ -2,8 +2,11 @@
 
 part of overrides
 
-// The node declares `from` now, and `to` once the step has landed.
-pub data Step<V> { node: Text, from: V?, to: V? }
+// The node declares `from` now, and `to` once the step has landed. That changes the value of just
+// these `leaves`, which are in the order of the nodes.
+pub data Step<V> { node: Text, from: V?, to: V?, leaves: List<LeafChange<V>> }
+
+pub data LeafChange<V> { leaf: Text, from: V?, to: V }
 
 // Why a hierarchy that's sound in itself gets no rollout. A Text is the name of a node.
 pub type Refusal =
@@ -49,12 +52,15 @@ pub fn rollout<V: Key + Copy + Owned>(
     }),
   }
 
-  check_leaves(nodes, targets, outline, waves.find_sources(tree))
+  changes = leaf_changes(nodes, targets, outline, waves.find_sources(tree))
   earliest = waves.earliest(tree)
   whole = waves.gather(outline.ids.map(id => earliest[id]))
   waves.cut(whole, most).map(wave => {
-    wave.map(at => {
-      Step<V> { node: nodes[at].name, from: nodes[at].existing.value(), to: targets[at] }
+    wave.map(at => Step<V> {
+      node: nodes[at].name,
+      from: nodes[at].existing.value(),
+      to: targets[at],
+      leaves: changes[at],
     })
   })
 }
@@ -90,16 +96,28 @@ fn change_to<V: Equal>(node: Node<V>, target: V?) -> waves.Change {
   if wanted == existing { :keep } else { :replace }
 }
 
-fn check_leaves<V: Key + Copy + Owned>(
+// Lists, for each node, the leaves whose value its step changes. A leaf goes from its present
+// source to its final one when the step at the nearer of them lands, which has the higher number.
+fn leaf_changes<V: Key + Copy + Owned>(
   nodes: [Node<V>],
   targets: [V?],
   outline: hierarchy.Outline,
   sources: [waves.Sources],
-) fails Refusal {
+) -> List<List<LeafChange<V>>> fails Refusal {
+  hierarchy.Outline { ids, order, .. } = outline
+  var changes = List.filled(nodes.size, List<LeafChange<V>>())
   for at, node in nodes {
     accepted = node.accepts else continue
-    source = sources[outline.ids[at]].at_end else fail :ends_without_value(node.name)
-    to = targets[outline.order[source]] else panic("a source declares a value")
+    waves.Sources { now, at_end } = sources[ids[at]]
+    last = at_end else fail :ends_without_value(node.name)
+    to = targets[order[last]] else panic("a source declares a value")
     if not accepted.has(to) { fail :ends_unaccepted(node.name) }
+
+    from: V? = if now is some(id) { nodes[order[id]].existing.value() } else { none }
+    if from == some(to) { continue }
+    nearer = max(now else last, last)
+    changes[order[nearer]].push(LeafChange { leaf: node.name, from, to })
   }
+
+  changes
 }

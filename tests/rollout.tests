@@ -4,9 +4,12 @@ import overrides {
 
 fn shown(value: Text?) -> Text { value else "-" }
 
-fn written_step(step: Step<Text>) -> Text { "{step.node} {shown(step.from)}>{shown(step.to)}" }
+fn written_step(step: Step<Text>) -> Text {
+  leaves = step.leaves.map(it => " [{it.leaf} {shown(it.from)}>{it.to}]")
+  "{step.node} {shown(step.from)}>{shown(step.to)}{leaves.join("")}"
+}
 
-// A step is written as "node from>to", with "-" for no value.
+// A step is written as "node from>to", with "-" for no value, and then each of its leaves.
 fn written(waves: [List<Step<Text>>]) -> List<Text> {
   waves.map(wave => wave.map(written_step).join(", "))
 }
@@ -37,7 +40,7 @@ test "a default is added before the copies go, and a pin has no step" {
     leaf("a", "all", ["utc"], :declared("utc")),
     leaf("b", "all", ["utc", "gmt"], :declared("gmt")),
     leaf("c", "all", ["cet"], :pinned("cet")),
-  ]) == ["all ->utc", "a utc>-, b gmt>-"]
+  ]) == ["all ->utc", "a utc>-, b gmt>- [b gmt>utc]"]
 }
 
 test "a default is replaced in one step, once its leaves no longer need it" {
@@ -60,7 +63,7 @@ test "an exception is added before the default that it overrides" {
     leaf("a", "t", ["x"]),
     leaf("b", "t", ["x"]),
     leaf("c", "t", ["y"]),
-  ]) == ["c ->y", "t ->x"]
+  ]) == ["c ->y [c ->y]", "t ->x [a ->x] [b ->x]"]
 }
 
 test "steps are in the order of the nodes, even if children come first" {
@@ -70,7 +73,19 @@ test "steps are in the order of the nodes, even if children come first" {
 test "a plan with costs of its own may bring in a value that no node mentions" {
   nodes: List<Node<Text>> = [group("t"), leaf("a", "t", ["x"]), leaf("b", "t", ["y"])]
   found = plan_with_costs(nodes, (from, _) => if from == "z" { 1 } else { 9 }, ["z"])
-  expect written(rollout(nodes, found)) == ["a ->x, b ->y", "t ->z"]
+  expect written(rollout(nodes, found)) == ["a ->x [a ->x], b ->y [b ->y]", "t ->z"]
+}
+
+test "a leaf with children is listed like any other, and passes its value on" {
+  expect from_the_start([leaf("b", "a", ["y"]), leaf("a", none, ["y"], :declared("x"))])
+    == ["a x>y [b x>y] [a x>y]"]
+}
+
+test "a declared none isn't taken for no declaration" {
+  nodes: List<Node<Int?>> = [group("t"), leaf("a", "t", [none])]
+  [[step]] = rollout(nodes, plan(nodes)) else panic("there's one step")
+  expect step.node == "t" and step.from is none and step.to is some(none)
+  expect step.leaves is [change] and change.from is none and change.to is none
 }
 
 test "with nothing to do there are no waves" {
@@ -119,7 +134,7 @@ test "an interrupted rollout gives only what's left" {
 
 test "a node that has gone is ignored, and a new one gets no step" {
   nodes = fleet().filter(node => node.name != "e") + [leaf<Text>("f", "t", ["x", "y"])]
-  expect resumed(nodes) == ["s ->x", "t x>y", "c y>-, d y>-"]
+  expect resumed(nodes) == ["s ->x", "t x>y [f x>y]", "c y>-, d y>-"]
 }
 
 test "a declaration that the plan neither started from nor ends with is refused" {
