@@ -5,7 +5,7 @@ set -eu
 
 # An importer has to prove each `proved require` that generic code meets again, for its own type.
 # That takes the package's hardest proofs, and its release fails if one isn't found.
-if grep -n '^ *proved require' overrides.stet hierarchy.stet; then
+if grep -n '^ *proved require' overrides.stet rollout.stet hierarchy.stet; then
   echo "In generic code, write a plain require or a claim with a condition."
   exit 1
 fi
@@ -36,8 +36,11 @@ fn main() {
 
   for it in found.add { Console.print("{it.node}={it.value.name}") }
   Console.print("{found.cost} {overrides.plan(nodes).cost}")
+  for wave in overrides.rollout(nodes, found) {
+    Console.print(wave.map(step => step.node).join(" "))
+  }
 }
 END
 
 stet release
-test "$(out/main)" = "$(printf 'all=utc\nb=jst\n9 1')"
+test "$(out/main)" = "$(printf 'all=utc\nb=jst\n9 1\nb\nall')"

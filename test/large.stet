@@ -1,4 +1,5 @@
-// Plans hierarchies that are far larger than the model can check, and whose answers are known.
+// Plans and rolls out hierarchies that are far larger than the model can check, and whose answers
+// are known.
 
 import overrides { Node, group, leaf }
 
@@ -36,6 +37,32 @@ fn chain(depth: Size) -> List<Node<Int>> {
   nodes
 }
 
+// Groups in a chain that all declare the same value, above one leaf.
+fn chain_of_copies(depth: Size) -> List<Node<Int>> {
+  var nodes: List<Node<Int>> = [group("1", existing: :declared(7))]
+  for n in 2..=depth { nodes.push(group("{n}", "{n - 1}", :declared(7))) }
+  nodes.push(leaf("leaf", "{depth}", [7]))
+  nodes
+}
+
+// The same with a leaf under each group, so that each removal has to wait for the one above.
+fn chain_of_copies_with_leaves(depth: Size) -> List<Node<Int>> {
+  var nodes = chain_of_copies(depth)
+  for n in 1..depth { nodes.push(leaf("leaf{n}", "{n}", [7])) }
+  nodes
+}
+
+// `last` is the node of the very last step.
+fn roll_out(title: Str, nodes: [Node<Int>], wave_sizes: [Int], last: Str) {
+  found = overrides.plan(nodes)
+  start = Clock.monotonic()
+  waves = overrides.rollout(nodes, found)
+  Console.print("rollout of {title}: {Clock.monotonic() - start}")
+  if waves.map(wave => Int(wave.size)) != wave_sizes or waves.last()?.last()?.node != last {
+    panic("rollout of {title}: {waves.size} waves, with the wrong steps")
+  }
+}
+
 fn run(title: Str, nodes: [Node<Int>], cost: Int, removals: Size) {
   start = Clock.monotonic()
   found = overrides.plan(nodes)
@@ -52,4 +79,8 @@ fn main() {
   run("10,000 devices, 20 sites, 10,000 values", all_different(10_000, 20), 9999, 1)
   run("20,000 devices, 2,000 sites, 2,000 values", fleet(20_000, 2000, 2000), 1999, 20_000)
   run("500,000 groups deep, 2 values", chain(500_000), 1, 0)
+
+  roll_out("1,000,000 devices", fleet(1_000_000, 1000, 20), [951, 1_000_000], "device999999")
+  roll_out("1,000,000 groups deep", chain_of_copies(1_000_000), [999_998, 1], "1000000")
+  roll_out("499,999 waves", chain_of_copies_with_leaves(500_000), List.filled(499_999, 1), "500000")
 }

@@ -1,6 +1,7 @@
-// A hierarchy with many different values has to be planned in reasonable time and memory.
+// A hierarchy with many different values has to be planned and rolled out in reasonable time and
+// memory.
 
-import overrides { Existing, Node, group, leaf, plan, plan_with_costs }
+import overrides { Declaration, Existing, Node, Plan, group, leaf, plan, plan_with_costs, rollout }
 import random
 import tasks
 
@@ -83,4 +84,38 @@ test "no shape takes more than a fixed amount for each node and value" (shape: S
 test "plan gives the same answer as a cost of 1 for each change" (shape: Shape, seed: u64) {
   nodes = random_hierarchy(shape, [1, 3, 25], seed)
   expect plan(nodes) == plan_with_costs(nodes, (_, _) => 1)
+}
+
+// No two declarations have the same value. The plan is written by hand, since planning would take
+// far longer than the rollout.
+test "a rollout takes a fixed amount for each node, at any depth" (reach: Scale, seed: u64) {
+  size = 3000
+  var rng = random.new(seed), nodes = List<Node<Int>>(), found = Plan<Int> { cost: 0 }
+  var inherited = List<Int>(), steps = 0
+  for at in 0..size {
+    parent = if at == 0 {
+      none
+    } else {
+      some(at - 1 - rng.below(min(at, [1, 12, size][Int(reach)])))
+    }
+
+    existing: Existing<Int> = if rng.below(2) == 0 { :declared(at) } else { :nothing }
+    if existing is :declared(value) { found.remove.push(Declaration { node: "{at}", value }) }
+
+    is_added = at == 0 or rng.below(4) == 0
+    if is_added {
+      found.add.push(Declaration { node: "{at}", value: size + at })
+    }
+
+    inherited.push(
+      if parent is some(above) and not is_added { inherited[above] } else { size + at }
+    )
+    steps += Int(is_added or existing != :nothing)
+
+    accepts: List<Int>? = if rng.below(2) == 0 { some([inherited[at]]) } else { none }
+    nodes.push(Node { name: "{at}", parent: parent.map(above => "{above}"), accepts, existing })
+  }
+
+  limits = tasks.Limits { cpu: :total(2us * size), memory: 2000 * size }
+  expect tasks.isolated(limits, () => rollout(nodes, found, limit: 1).size) == steps
 }
