@@ -1,6 +1,6 @@
 # overrides
 
-A Stet package that replaces many copies of a setting with the few declarations that give the same result by inheritance. You give it a hierarchy, the values that each leaf accepts, and the declarations that exist today. It finds the cheapest placement by Sankoff's method, and tells you what to keep, remove and add, and which of its choices could have gone another way.
+A Stet package that replaces many copies of a setting with the few declarations that give the same result by inheritance. You give it a hierarchy, the values that each leaf accepts, and the declarations that exist today. It finds the cheapest placement by Sankoff's method, and tells you what to keep, remove and add, and which of its choices could have gone another way. Then it gives you a safe order in which to make those edits on a live fleet.
 
 Add it with `stet add PATH/TO/THIS/FOLDER local/overrides`, and then:
 
@@ -20,6 +20,13 @@ fn main() {
   for it in plan.add { Console.print("add {it.value} to {it.node}") }
   for it in plan.keep { Console.print("keep {it.value} on {it.node}") }
   Console.print("forced: {plan.choices.all(choice => choice.is_forced())}")
+
+  for n, wave in overrides.rollout(nodes, plan) {
+    for step in wave {
+      Console.print("wave {n + 1}: {step.node} declares {step.to else "nothing"}")
+      for it in step.leaves { Console.print("  {it.leaf}: {it.from else "no value"} to {it.to}") }
+    }
+  }
 }
 ```
 ```text
@@ -28,6 +35,10 @@ remove gmt from b
 add utc to all
 keep cet on c
 forced: true
+wave 1: all declares utc
+wave 2: a declares nothing
+wave 2: b declares nothing
+  b: gmt to utc
 ```
 
 demo/main.stet is a longer example, with costs of its own and some ties. `stet build demo/main.stet -o tmp/demo` builds it.
@@ -40,19 +51,39 @@ demo/main.stet is a longer example, with costs of its own and some ties. `stet b
 | `leaf(name, parent, accepts, existing)` | Describes a node that has to get one of `accepts`. `existing` is `:nothing` (the default), `:declared(v)` or `:pinned(v)`. |
 | `plan(nodes)` | Finds the fewest overrides: each change of value from a parent to a child costs 1. |
 | `plan_with_costs(nodes, cost, other_values)` | Finds the lowest total of `cost(parent's value, child's value)`, a whole number from 0 up. Groups choose among the values that the nodes mention, and the optional `other_values`. |
+| `rollout(nodes, plan, limit)` | Returns waves of steps that safely bring the nodes, as they are now, to either kind of plan. The optional `limit` is the most steps in a wave. |
 
-Values can be of any type that can be a Map's key and owns its data, such as Text, Int or your own variant. Nodes can be in any order, and there can be several tops. Both calls fail with a `Problem` if a name is repeated, a parent is missing, there's a cycle, a leaf accepts nothing or is pinned to what it doesn't accept, there are no values at all, a cost is negative, or the lowest total doesn't fit in an Int.
+Values can be of any type that can be a Map's key and owns its data, such as Text, Int or your own variant. Nodes can be in any order, and there can be several tops. Both planning calls fail with a `Problem` if a name is repeated, a parent is missing, there's a cycle, a leaf accepts nothing or is pinned to what it doesn't accept, there are no values at all, a cost is negative, or the lowest total doesn't fit in an Int.
 
 A `Plan` has its `cost`, the lists `keep`, `remove` and `add`, and a `Choice` for each node.
-- **Apply the removals first.** A declaration that changes its value is in both `remove` and `add`.
+- **Apply it with `rollout`.** The lists say where to end up, and not how to get there safely. A declaration that changes its value is in both `remove` and `add`.
 - **A declaration that only repeats what its node would inherit is removed,** unless it's pinned. Among the cheapest placements with no such repeats, the plan disturbs the fewest existing declarations.
 - **A top always declares a value,** at no cost. If your system has a built-in default, put `group("built-in", existing: :pinned(default))` above the top.
 - **A `Choice` lists its `alternatives`:** each other value, declared or inherited, that the node has in some equally cheap placement, and how many more declarations that would disturb. `is_forced()` says that there are none, and `is_value_forced()` that none has another value. An alternative may need changes at other nodes, so you can't mix them freely.
 
+## Rolling a plan out
+Send a wave's steps together, in any order, and start the next wave once they have all landed. Wherever that stops, even inside a wave, every leaf has the value that it had at the start or its final one.
+- **A `Step`** has a `node`, what it declares now (`from`) and what it declares at the end (`to`), either of which may be none. If it has both, replace the value in one go. Its `leaves` are those whose value it changes, each with its own `from` and `to`. Steps and leaves are in the order of the nodes.
+- **Each step is in the earliest wave** that leaves every leaf with its present source or its final one. A source is the nearest declaration at or above the leaf. A `limit` then cuts each larger wave, in order, into full waves and a last one with the rest. With nothing to do, there are no waves.
+- **To resume,** call `rollout` again with the same plan and the nodes as they are now. You get only what's left. Nodes that have gone are ignored, and the plan declares nothing on a new one.
+- **The plan may no longer be the cheapest** for a hierarchy that has changed. The rollout is still safe, and planning again may find something better.
+- **To back out, undo the waves, last first,** by setting each step's node back to its `from`. Finish undoing one wave before you start on the one before it. That passes only through states that the rollout could have stopped in. Keep the waves that you sent, since a resumed rollout doesn't list them.
+
+A malformed hierarchy fails with the same `Problem` as in planning: a repeated name, a missing parent, a cycle, or a leaf that accepts nothing or is pinned to what it doesn't accept. Any other failure is a `Refusal`.
+
+| `Refusal` | When |
+|-|-|
+| `limit_too_low(limit)` | The limit is below 1. |
+| `unexpected_declaration(node)` | The node's declaration, or its lack of one, is neither what the plan started from nor what it ends with. That includes any declaration on a new node. |
+| `changes_pin(node)` | A step would change or remove the node's pinned declaration. |
+| `ends_without_value(leaf)` | The leaf would end with no value. |
+| `ends_unaccepted(leaf)` | The leaf would end with a value that it doesn't accept. |
+
 ## Size
-The number of different values, k, matters as much as the number of nodes. Depth doesn't matter at all.
+In planning, the number of different values, k, matters as much as the number of nodes. Depth doesn't matter at all.
 - **`plan`** takes k steps for each node. Each group needs about 60 bytes for each value.
 - **`plan_with_costs`** takes k² steps for each group, and for a leaf k for each value that it accepts. Its table of costs needs another 8k² bytes. So use `plan` if every change costs the same.
+- **`rollout`** takes a few steps for each node, each value that a leaf lists and each declaration in the plan, whatever k is. A million nodes take about 0.6 s, in a flat fleet or in a chain.
 
 These times are on one core. The costs were the distances between numbers, and costs with many ties can take three times as long.
 
@@ -99,9 +130,11 @@ The statements are in promises.stet and refusals.stet, in terms that labeling.st
 ## What's only tested
 - The last tie-break, which picks the value that's mentioned first when cost, removals and additions all tie.
 - That `keep`, `remove` and `add` are in the order of the nodes.
-- The wording of each `Problem`.
+- The wording of each `Problem` and `Refusal`.
 - That the cost function is called once for each ordered pair of different values.
-- That `plan`'s time and memory grow no faster than Size says (tests/growth.tests).
+- That the time and memory of `plan` and `rollout` grow no faster than Size says (tests/growth.tests).
 - That a program can be released with a type of its own and a cost function that has effects (test/importer.sh). With any type, indexes and sums that the compiler doesn't see to be safe are checked at run time.
 
-tests/model.tests compares whole plans, with that tie-break and that order, against a model that tries every placement on random hierarchies of up to six nodes. It shares nothing with the code or the claims, so it also checks that they say what's meant. On larger ones, `plan` is compared with `plan_with_costs`, and test/large.stet checks known answers on a million nodes. The times in the table were measured, and nothing checks them.
+tests/model.tests compares whole plans, with that tie-break and that order, against a model that tries every placement on random hierarchies of up to six nodes. It shares nothing with the code or the claims, so it also checks that they say what's meant. On larger ones, `plan` is compared with `plan_with_costs`, and test/large.stet checks known answers on a million nodes. The times under Size were measured, and nothing checks them.
+
+tests/rollout_model.tests compares whole rollouts, and refusals, against a model that tries every order of the steps on small random hierarchies, most of which have changed since planning.

@@ -1,5 +1,6 @@
 // Places the cheapest set of declarations on a hierarchy, so that every leaf inherits a value that
-// it accepts. Describe each node with `group` or `leaf`, and pass the list to `plan`.
+// it accepts. Describe each node with `group` or `leaf`, and pass the list to `plan`. Then
+// `rollout`, in rollout.stet, gives a safe order for the plan's edits.
 
 pub module
 
@@ -25,7 +26,7 @@ pub type Problem = hierarchy.Problem
 pub data Declaration<V> { node: Text, value: V }
 
 // The lists are in the order of the nodes. A declaration that changes its value is in both `remove`
-// and `add`, so apply the removals first.
+// and `add`. Use `rollout` to apply them to a live hierarchy.
 pub data Plan<V> {
   cost: Int,
   keep: List<Declaration<V>> = [],
