@@ -54,8 +54,7 @@ pub fn rollout<V: Key + Copy + Owned>(
 
   changes = leaf_changes(nodes, targets, outline, waves.find_sources(tree))
   earliest = waves.earliest(tree)
-  whole = waves.gather(outline.ids.map(id => earliest[id]))
-  waves.cut(whole, most).map(wave => {
+  waves.group(outline.ids.map(id => earliest[id]), most).map(wave => {
     wave.map(at => Step<V> {
       node: nodes[at].name,
       from: nodes[at].existing.value(),

@@ -1,6 +1,8 @@
 // Orders the steps of a rollout, on a numbered tree. The order doesn't depend on the values, but
 // only on which nodes declare one now and at the end.
 
+part proofs/waves
+
 import ./tree as numbered { NodeId }
 
 // What a rollout does to one node's declaration.
@@ -23,8 +25,13 @@ pub data Tree { nodes: List<Node> }
 pub data Sources { now: NodeId? = none, at_end: NodeId? = none }
 
 pub fn find_sources(tree: Tree) -> List<Sources> {
+  claim never panics
+  claim result.size == tree.nodes.size and are_sources(tree, result)
+
   var found = List<Sources>()
   for id, node in tree.nodes {
+    invariant found.size == id and are_sources(tree, found)
+
     var sources = if node.parent is some(parent) { found[parent] } else { Sources {} }
     if node.change.declares_now { sources.now = id }
     if node.change.declares_at_end { sources.at_end = id }
@@ -43,8 +50,13 @@ type Needs { has_heir: Bool, hold: Size = 0 }
 // An addition with an heir has to land before anything changes between it and the heir's present
 // source, or at that source.
 fn needs_from_below(tree: Tree) -> List<Needs> {
+  claim never panics
+  claim are_needs(tree, result, 0)
+
   var needs = tree.nodes.map(node => Needs { has_heir: node.is_leaf })
   for id, node in reverse tree.nodes {
+    invariant are_needs(tree, needs, id)
+
     parent = node.parent else continue
     if node.change.declares_now { continue }
 
@@ -59,10 +71,16 @@ fn needs_from_below(tree: Tree) -> List<Needs> {
 // Returns the earliest safe wave for each node's step, counted from 0, or none if it has no step.
 // A removal with an heir has to wait until the node would inherit from its final source.
 pub fn earliest(tree: Tree) -> List<Size?> {
+  claim never panics
+  claim is_safe(tree, result)
+
   needs = needs_from_below(tree)
   var waves = List<Size?>()
   var settled = List<Size>()  // The number of waves until a node is sure to have its final source.
   for id, node in tree.nodes {
+    invariant waves.size == id and meets_needs(tree, needs, waves, settled)
+    invariant every count in settled { count <= tree.nodes.size + id }
+
     Needs { has_heir, hold } = needs[id]
     above = if node.parent is some(parent) { settled[parent] } else { 0 }
     wave = if has_heir and node.change is :remove { max(hold, above) } else { hold }
@@ -75,29 +93,50 @@ pub fn earliest(tree: Tree) -> List<Size?> {
     })
   }
 
+  proof meeting_needs_is_safe(tree, needs, waves, settled)
   waves
 }
 
-// Lists the positions in each wave, in order, given the wave for each position.
-pub fn gather(wave_at: [Size?]) -> List<List<Size>> {
+// Lists the positions in each wave, in order, given the wave for each position. A wave that's over
+// the limit is cut into full waves and a last one with the rest.
+pub fn group(wave_at: [Size?], limit: Int) -> List<List<Size>> {
+  require limit >= 1
+  claim terminates
+  claim never panics
+  claim is_grouping(wave_at, limit, result)
+
+  var parts = List<List<Size>>()
+  whole = gather(wave_at)
+  for number, wave in whole {
+    invariant is_grouped_before(wave_at, limit, parts, number, 0)
+
+    var start = 0
+    while start < wave.size {
+      decreases wave.size - start
+      invariant 0 <= start <= wave.size
+      invariant is_grouped_before(wave_at, limit, parts, number, wave.get(start) else wave_at.size)
+
+      end = start + min(limit, wave.size - start)
+      parts.push(wave[start..end])
+      start = end
+    }
+  }
+
+  parts
+}
+
+fn gather(wave_at: [Size?]) -> List<List<Size>> {
+  claim never panics
+  claim is_gathered(wave_at, result, wave_at.size)
+
   var waves = List<List<Size>>()
   for at, slot in wave_at {
+    invariant is_gathered(wave_at, waves, at)
+
     wave = slot else continue
     waves.grow_to(wave + 1, [])
     waves[wave].push(at)
   }
 
   waves
-}
-
-// Cuts each wave that's over the limit into full waves and a last one with the rest.
-pub fn cut(waves: [List<Size>], limit: Int) -> List<List<Size>> {
-  require limit >= 1
-
-  var parts = List<List<Size>>()
-  for wave in waves {
-    for part in wave.chunks(limit) { parts.push(part) }
-  }
-
-  parts
 }
