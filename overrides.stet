@@ -4,7 +4,7 @@
 
 pub module
 
-part rollout, proofs/edits, proofs/cheapest, proofs/alternatives
+part rollout, proofs/edits, proofs/cheapest, proofs/alternatives, proofs/rollout
 
 import ./completion
 import ./hierarchy
@@ -13,6 +13,7 @@ import ./optimum
 import ./placement
 import ./promises
 import ./refusals
+import ./rollout_promises
 import ./search
 import ./ties
 import ./translation

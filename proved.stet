@@ -3,7 +3,7 @@
 
 import ./hierarchy { Node }
 import ./optimum
-import ./overrides { Plan }
+import ./overrides { Plan, Step }
 import ./placement { Placement, additions, has_no_repeats, is_valid, removals, total_cost }
 import ./promises
 import ./sankoff
@@ -41,6 +41,18 @@ fn cost_in<V: Key + Copy>(costs: Map<(V, V), Int>, from: V, to: V) -> Int {
 
 pub fn plan_fewest_ints(nodes: [Node<Int>]) -> Plan<Int> { overrides.plan(nodes) }
 pub fn plan_fewest_texts(nodes: [Node<Text>]) -> Plan<Text> { overrides.plan(nodes) }
+
+pub fn roll_out_ints(nodes: [Node<Int>], plan: Plan<Int>, limit: Int?) -> List<List<Step<Int>>> {
+  overrides.rollout(nodes, plan, limit)
+}
+
+pub fn roll_out_texts(
+  nodes: [Node<Text>],
+  plan: Plan<Text>,
+  limit: Int?,
+) -> List<List<Step<Text>>> {
+  overrides.rollout(nodes, plan, limit)
+}
 
 // A choice is called forced exactly when every cheapest labeling makes it.
 pub proof fn forced_means_no_other_way(

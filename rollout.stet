@@ -37,6 +37,14 @@ pub fn rollout<V: Key + Copy + Owned>(
   plan: Plan<V>,
   limit: Int? = none,
 ) -> List<List<Step<V>>> fails Problem | Refusal {
+  claim terminates
+  claim never panics
+  claim if succeeds { rollout_promises.are_kept(nodes, plan, limit, result) }
+  claim if fails Problem(problem) { rollout_promises.is_true_problem(nodes, problem) }
+  claim if fails Refusal(refusal) {
+    rollout_promises.is_true_refusal(nodes, plan, limit, refusal)
+  }
+
   most = limit else Int.max_value()
   if most < 1 { fail Refusal.limit_too_low(most) }
 
@@ -52,21 +60,50 @@ pub fn rollout<V: Key + Copy + Owned>(
     }),
   }
 
-  changes = leaf_changes(nodes, targets, outline, waves.find_sources(tree))
+  sources = waves.find_sources(tree)
+  proof sources_give_values(nodes, targets, outline, tree, sources)
+  changes = leaf_changes(nodes, targets, outline, sources)
+
   earliest = waves.earliest(tree)
-  waves.group(outline.ids.map(id => earliest[id]), most).map(wave => {
-    wave.map(at => Step<V> {
+  wave_at = outline.ids.map(id => earliest[id])
+  parts = waves.group(wave_at, most)
+  steps = parts.map(part => {
+    part.map(at => Step<V> {
       node: nodes[at].name,
       from: nodes[at].existing.value(),
       to: targets[at],
       leaves: changes[at],
     })
   })
+
+  proof rollout_promises_are_kept(nodes, plan, limit, Work<V> {
+    targets,
+    outline,
+    tree,
+    sources,
+    changes,
+    earliest,
+    wave_at,
+    most,
+    parts,
+    steps,
+  })
+
+  steps
 }
 
 // What each node declares at the plan's end. A node that isn't there yet has to be where the plan
 // started, and unpinned. The plan starts and ends with nothing on a node that it doesn't know.
 fn targets_for<V: Key + Copy + Owned>(nodes: [Node<V>], plan: Plan<V>) -> List<V?> fails Refusal {
+  claim if succeeds {
+    result == rollout_promises.state_at_end(nodes, plan) and are_expected(nodes, plan)
+  }
+
+  claim if fails refusal {
+    refusal is not :limit_too_low(_)
+      and rollout_promises.is_true_refusal(nodes, plan, none, refusal)
+  }
+
   kept = by_node(plan.keep)
   removed = by_node(plan.remove)
   added = by_node(plan.add)
@@ -83,9 +120,20 @@ fn targets_for<V: Key + Copy + Owned>(nodes: [Node<V>], plan: Plan<V>) -> List<V
   })
 }
 
-fn by_node<V: Copy + Owned>(declarations: [Declaration<V>]) -> Map<Str, V> {
+fn by_node<V: Equal + Copy + Owned>(declarations: [Declaration<V>]) -> Map<Str, V> {
+  claim every name: Text {
+    result.get(name) == rollout_promises.value_listed(declarations, name)
+  }
+
   var values = Map<Str, V>()
-  for it in declarations { _ = values.get_or_insert(it.node, it.value) }
+  for at, it in declarations {
+    invariant every name: Text {
+      values.get(name) == rollout_promises.value_listed(declarations[..at], name)
+    }
+
+    _ = values.get_or_insert(it.node, it.value)
+  }
+
   values
 }
 
@@ -103,9 +151,18 @@ fn leaf_changes<V: Key + Copy + Owned>(
   outline: hierarchy.Outline,
   sources: [waves.Sources],
 ) -> List<List<LeafChange<V>>> fails Refusal {
+  spec is_sound = give_values(nodes, targets, outline, sources)
+  claim if succeeds and is_sound {
+    lists_changes(nodes, targets, outline, sources, result, nodes.size)
+  }
+
+  claim if fails refusal and is_sound { is_true_of_leaf(nodes, targets, refusal) }
+
   hierarchy.Outline { ids, order, .. } = outline
   var changes = List.filled(nodes.size, List<LeafChange<V>>())
   for at, node in nodes {
+    invariant if is_sound { lists_changes(nodes, targets, outline, sources, changes, at) }
+
     accepted = node.accepts else continue
     waves.Sources { now, at_end } = sources[ids[at]]
     last = at_end else fail :ends_without_value(node.name)

@@ -146,20 +146,34 @@ proof fn path_is_a_cycle<V>(nodes: [Node<V>], path: [Size], back_to: Size) {
   }
 }
 
-proof fn ancestors_come_first<V: Equal>(
-  nodes: [Node<V>],
-  numbering: Numbering<V>,
-  at: Int,
-  steps: Int,
-) {
-  require is_copy(nodes, numbering), 0 <= at < nodes.size, steps >= 0
+proof fn ancestors_come_first<V>(nodes: [Node<V>], ids: [Size], at: Int, steps: Int) {
+  require puts_parents_first(nodes, ids), 0 <= at < nodes.size, steps >= 0
   claim if ancestor(nodes, at, steps) is some(above) {
-    0 <= above < nodes.size and numbering.ids[above] + steps <= numbering.ids[at]
+    0 <= above < nodes.size and ids[above] + steps <= ids[at]
   }
 
   decreases steps
 
-  if steps > 0 { ancestors_come_first(nodes, numbering, at, steps - 1) }
+  if steps > 0 { ancestors_come_first(nodes, ids, at, steps - 1) }
+}
+
+spec fn puts_parents_first<V>(nodes: [Node<V>], ids: [Size]) -> Bool {
+  ids.size == nodes.size and every at, id in ids {
+    if parent_of(nodes, at) is some(parent) { ids[parent] < id }
+  }
+}
+
+proof fn has_no_cycle<V>(nodes: [Node<V>], ids: [Size]) {
+  require puts_parents_first(nodes, ids)
+  claim every at in 0..nodes.size { not is_own_ancestor(nodes, at) }
+
+  prove every at in 0..nodes.size {
+    every steps: Int {
+      if steps > 0 { ancestor(nodes, at, steps) != at }
+    }
+  } by {
+    ancestors_come_first(nodes, ids, at, steps)
+  }
 }
 
 pub proof fn numbered_is_well_formed<V: Equal>(
@@ -171,11 +185,12 @@ pub proof fn numbered_is_well_formed<V: Equal>(
   require is_faithful(nodes, cost, other_values, numbering)
   claim refusals.is_well_formed(nodes, cost, other_values)
 
-  prove every at in 0..nodes.size {
-    every steps: Int {
-      if steps > 0 { ancestor(nodes, at, steps) != at }
-    }
-  } by {
-    ancestors_come_first(nodes, numbering, at, steps)
-  }
+  has_no_cycle(nodes, numbering.ids)
+}
+
+pub proof fn outlined_is_well_formed<V: Equal>(nodes: [Node<V>], shape: Outline) {
+  require is_outline(nodes, shape)
+  claim refusals.is_well_formed(nodes, (_, _) => 0, [])
+
+  has_no_cycle(nodes, shape.ids)
 }

@@ -61,6 +61,27 @@ pub spec fn is_safe(tree: Tree, waves: [Size?]) -> Bool {
     }
 }
 
+// The nearer of a node's two sources, or -1 if it has neither.
+pub spec fn nearer(sources: Sources) -> Int { max(sources.now else -1, sources.at_end else -1) }
+
+pub proof fn nearer_source_decides(tree: Tree, found: [Sources], landed: [Bool], id: Int) {
+  require found.size == tree.nodes.size, are_sources(tree, found), 0 <= id < found.size
+
+  spec source = nearer(found[id])
+  claim if tree.nodes.get(source) is some(node) {
+    if node.change.is_step {
+      (if is_untouched(tree, landed, id) { landed.get(source) != true })
+        and if is_finished(tree, landed, id) { landed.get(source) == true }
+    } else {
+      found[id].now == found[id].at_end
+    }
+  }
+
+  decreases id
+
+  if tree.nodes[id].parent is some(parent) { nearer_source_decides(tree, found, landed, parent) }
+}
+
 // The nodes from `first` on have passed their needs to their parents.
 spec fn are_needs(tree: Tree, needs: [Needs], first: Int) -> Bool {
   needs.size == tree.nodes.size and every id, node in tree.nodes {
@@ -156,7 +177,7 @@ pub spec fn is_grouping(wave_at: [Size?], limit: Int, parts: [List<Size>]) -> Bo
   }
 }
 
-spec fn wave_of(wave_at: [Size?], at: Int) -> Int {
+pub spec fn wave_of(wave_at: [Size?], at: Int) -> Int {
   if wave_at.get(at) is some(some(wave)) { wave } else { -1 }
 }
 

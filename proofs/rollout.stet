@@ -1,0 +1,470 @@
+// Carries what's proved of the waves on a numbered tree over to the caller's nodes and values.
+
+part of overrides
+
+// The tree has the caller's nodes, and says truly what the plan does to each.
+spec fn is_tree_of<V: Equal>(
+  nodes: [Node<V>],
+  targets: [V?],
+  outline: hierarchy.Outline,
+  tree: waves.Tree,
+) -> Bool {
+  hierarchy.is_outline(nodes, outline)
+    and tree.nodes.size == nodes.size
+    and targets.size == nodes.size
+    and every at, node in nodes {
+      waves.Node { parent, is_leaf, change } = tree.nodes[outline.ids[at]]
+      parent == outline.parent_ids[at]
+        and is_leaf == (node.accepts is not none)
+        and change.declares_now == (labeling.existing_of(node) is not none)
+        and change.declares_at_end == (targets[at] is not none)
+        and change.is_step == (labeling.existing_of(node) != targets[at])
+    }
+}
+
+spec fn value_at_source<V>(state: [V?], outline: hierarchy.Outline, source: Size?) -> V? {
+  try state.get(try outline.order.get(try source))
+}
+
+// The sources give each node the values that it inherits, now and at the end.
+spec fn give_values<V: Equal>(
+  nodes: [Node<V>],
+  targets: [V?],
+  outline: hierarchy.Outline,
+  sources: [waves.Sources],
+) -> Bool {
+  hierarchy.are_inverses(outline.ids, outline.order, nodes.size)
+    and sources.size == nodes.size
+    and targets.size == nodes.size
+    and every at in 0..nodes.size {
+      gives_values(nodes, targets, outline, sources, at, nodes.size)
+    }
+}
+
+spec fn gives_values<V: Equal>(
+  nodes: [Node<V>],
+  targets: [V?],
+  outline: hierarchy.Outline,
+  sources: [waves.Sources],
+  at: Int,
+  steps: Int,
+) -> Bool {
+  id = outline.ids.get(at) else return false
+  own = sources.get(id) else return false
+  state = rollout_promises.state_now(nodes)
+  from = rollout_promises.value_within(nodes, state, at, steps)
+  to = rollout_promises.value_within(nodes, targets, at, steps)
+  from == value_at_source(state, outline, own.now)
+    and to == value_at_source(targets, outline, own.at_end)
+    and (from is none) == (own.now is none)
+    and (to is none) == (own.at_end is none)
+}
+
+proof fn sources_give_values_at<V: Equal>(
+  nodes: [Node<V>],
+  targets: [V?],
+  outline: hierarchy.Outline,
+  tree: waves.Tree,
+  sources: [waves.Sources],
+  at: Int,
+  steps: Int,
+) {
+  require is_tree_of(nodes, targets, outline, tree)
+  require sources.size == nodes.size, waves.are_sources(tree, sources)
+  require 0 <= at < nodes.size, outline.ids[at] <= steps
+  claim gives_values(nodes, targets, outline, sources, at, steps)
+  decreases steps
+
+  if labeling.parent_of(nodes, at) is some(parent) {
+    sources_give_values_at(nodes, targets, outline, tree, sources, parent, steps - 1)
+  }
+}
+
+proof fn sources_give_values<V: Equal>(
+  nodes: [Node<V>],
+  targets: [V?],
+  outline: hierarchy.Outline,
+  tree: waves.Tree,
+  sources: [waves.Sources],
+) {
+  require is_tree_of(nodes, targets, outline, tree)
+  require sources.size == nodes.size, waves.are_sources(tree, sources)
+  claim give_values(nodes, targets, outline, sources)
+
+  prove every at in 0..nodes.size {
+    gives_values(nodes, targets, outline, sources, at, nodes.size)
+  } by {
+    sources_give_values_at(nodes, targets, outline, tree, sources, at, nodes.size)
+  }
+}
+
+spec fn ends_well<V: Equal>(nodes: [Node<V>], targets: [V?], at: Int) -> Bool {
+  if nodes.get(at)?.accepts is some(accepted) {
+    rollout_promises.value_in(nodes, targets, at) is some(value) and accepted.has(value)
+  }
+}
+
+spec fn is_true_of_leaf<V: Equal>(nodes: [Node<V>], targets: [V?], refusal: Refusal) -> Bool {
+  any at, node in nodes {
+    value = rollout_promises.value_in(nodes, targets, at)
+    node.accepts is some(accepted)
+      and if value is some(last) {
+        not accepted.has(last) and refusal == :ends_unaccepted(node.name)
+      } else {
+        refusal == :ends_without_value(node.name)
+      }
+  }
+}
+
+// The position of the node whose step takes this one from its present source to its final one.
+spec fn switch_for(outline: hierarchy.Outline, sources: [waves.Sources], at: Int) -> Int? {
+  outline.order.get(waves.nearer(try sources.get(try outline.ids.get(at))))
+}
+
+spec fn is_change_at<V: Equal>(
+  nodes: [Node<V>],
+  targets: [V?],
+  at: Int,
+  change: LeafChange<V>,
+) -> Bool {
+  nodes.get(at) is some(node)
+    and node.accepts is not none
+    and change.leaf == node.name
+    and change.from == rollout_promises.value_now(nodes, at)
+    and some(change.to) == rollout_promises.value_in(nodes, targets, at)
+    and change.from != some(change.to)
+}
+
+// The first `count` nodes end well, and are listed at their switches just if their values change.
+spec fn lists_changes<V: Equal>(
+  nodes: [Node<V>],
+  targets: [V?],
+  outline: hierarchy.Outline,
+  sources: [waves.Sources],
+  changes: [List<LeafChange<V>>],
+  count: Int,
+) -> Bool {
+  changes.size == nodes.size
+    and (every at in 0..count { ends_well(nodes, targets, at) })
+    and (every step_at, listed in changes {
+      every change in listed {
+        any at in 0..count {
+          is_change_at(nodes, targets, at, change) and switch_for(outline, sources, at) == step_at
+        }
+      }
+    })
+    and every at, node in nodes {
+      if at < count
+          and node.accepts is not none
+          and rollout_promises.value_now(nodes, at)
+            != rollout_promises.value_in(nodes, targets, at) {
+        switch_for(outline, sources, at) is some(step_at)
+          and changes.get(step_at) is some(listed)
+          and any change in listed { change.leaf == node.name }
+      }
+    }
+}
+
+// All that `rollout` works out on the way to its answer.
+spec data Work<V> {
+  targets: List<V?>,
+  outline: hierarchy.Outline,
+  tree: waves.Tree,
+  sources: List<waves.Sources>,
+  changes: List<List<LeafChange<V>>>,
+  earliest: List<Size?>,
+  wave_at: List<Size?>,
+  most: Int,
+  parts: List<List<Size>>,
+  steps: List<List<Step<V>>>,
+}
+
+spec fn is_ordered<V: Equal>(nodes: [Node<V>], work: Work<V>) -> Bool {
+  is_tree_of(nodes, work.targets, work.outline, work.tree)
+    and waves.is_safe(work.tree, work.earliest)
+    and work.wave_at.size == nodes.size
+    and (every at, id in work.outline.ids { work.wave_at[at] == work.earliest[id] })
+    and waves.is_grouping(work.wave_at, work.most, work.parts)
+    and work.changes.size == nodes.size
+    and work.steps.size == work.parts.size
+    and every n, wave in work.steps {
+      wave.size == work.parts[n].size and every slot, step in wave {
+        at = work.parts[n][slot]
+        at < nodes.size
+          and step.node == nodes[at].name
+          and step.from == labeling.existing_of(nodes[at])
+          and step.to == work.targets[at]
+          and step.leaves == work.changes[at]
+      }
+    }
+}
+
+spec fn is_listed<V: Equal>(nodes: [Node<V>], work: Work<V>) -> Bool {
+  work.sources.size == nodes.size
+    and waves.are_sources(work.tree, work.sources)
+    and give_values(nodes, work.targets, work.outline, work.sources)
+    and lists_changes(nodes, work.targets, work.outline, work.sources, work.changes, nodes.size)
+}
+
+spec fn landed_in<V: Equal>(nodes: [Node<V>], work: Work<V>, state: [V?]) -> [Bool] {
+  work.outline.order.map(at => state.get(at) != rollout_promises.state_now(nodes).get(at))
+}
+
+// Each node declares what it does now or what it will at the end.
+spec fn is_between<V: Equal>(nodes: [Node<V>], targets: [V?], state: [V?]) -> Bool {
+  state.size == nodes.size == targets.size and every at, node in nodes {
+    state[at] == labeling.existing_of(node) or state[at] == targets[at]
+  }
+}
+
+// The wave, before any was cut, that a part came from. Past the last part, it's past every wave.
+spec fn whole_wave<V>(work: Work<V>, current: Int) -> Int {
+  part = work.parts.get(current) else return 1 << 60
+  waves.wave_of(work.wave_at, part.first() else 0)
+}
+
+proof fn node_is_at_stop<V: Equal>(
+  nodes: [Node<V>],
+  work: Work<V>,
+  current: Int,
+  state: [V?],
+  at: Int,
+) {
+  require is_ordered(nodes, work), rollout_promises.is_stop(nodes, work.steps, current, state)
+  require 0 <= at < nodes.size
+  claim state[at] == labeling.existing_of(nodes[at]) or state[at] == work.targets[at]
+  claim if work.wave_at[at] is some(wave) {
+    if state[at] == labeling.existing_of(nodes[at]) {
+      wave >= whole_wave(work, current)
+    } else {
+      wave <= whole_wave(work, current)
+    }
+  }
+
+  if work.parts.find_where(part => part.has(at)) is some(n)
+      and work.parts[n].find(at) is some(slot) {
+    prove work.steps[n][slot].node == nodes[at].name
+  }
+}
+
+proof fn values_follow_sources<V: Equal>(
+  nodes: [Node<V>],
+  work: Work<V>,
+  state: [V?],
+  at: Int,
+  steps: Int,
+) {
+  require is_tree_of(nodes, work.targets, work.outline, work.tree)
+  require is_between(nodes, work.targets, state), 0 <= at < nodes.size, steps >= 0
+
+  spec landed = landed_in(nodes, work, state)
+  spec value = rollout_promises.value_within(nodes, state, at, steps)
+  claim if waves.is_untouched(work.tree, landed, work.outline.ids[at]) {
+    value == rollout_promises.value_within(nodes, rollout_promises.state_now(nodes), at, steps)
+  }
+
+  claim if waves.is_finished(work.tree, landed, work.outline.ids[at]) {
+    value == rollout_promises.value_within(nodes, work.targets, at, steps)
+  }
+
+  decreases steps
+
+  if steps > 0 and labeling.parent_of(nodes, at) is some(parent) {
+    values_follow_sources(nodes, work, state, parent, steps - 1)
+  }
+}
+
+proof fn stop_is_safe<V: Equal>(
+  nodes: [Node<V>],
+  work: Work<V>,
+  current: Int,
+  state: [V?],
+  at: Int,
+) {
+  require is_ordered(nodes, work), rollout_promises.is_stop(nodes, work.steps, current, state)
+  require 0 <= at < nodes.size
+
+  spec landed = landed_in(nodes, work, state)
+  spec id = work.outline.ids[at]
+  spec value = rollout_promises.value_in(nodes, state, at)
+  claim is_between(nodes, work.targets, state)
+  claim if nodes[at].accepts is not none {
+    (waves.is_untouched(work.tree, landed, id) and value == rollout_promises.value_now(nodes, at))
+      or (waves.is_finished(work.tree, landed, id)
+        and value == rollout_promises.value_in(nodes, work.targets, at))
+  }
+
+  prove every other in 0..nodes.size {
+    state[other] == labeling.existing_of(nodes[other]) or state[other] == work.targets[other]
+  } by {
+    node_is_at_stop(nodes, work, current, state, other)
+  }
+
+  prove every other, slot in work.earliest {
+    if slot is some(wave) {
+      if landed[other] {
+        wave <= whole_wave(work, current)
+      } else {
+        wave >= whole_wave(work, current)
+      }
+    }
+  } by {
+    node_is_at_stop(nodes, work, current, state, work.outline.order[other])
+  }
+
+  prove waves.is_stop(work.earliest, whole_wave(work, current), landed)
+  values_follow_sources(nodes, work, state, at, nodes.size)
+}
+
+// A node has a step just if it needs one.
+proof fn needed_step_exists<V: Equal>(nodes: [Node<V>], work: Work<V>, at: Int) {
+  require is_ordered(nodes, work), 0 <= at < nodes.size
+  require labeling.existing_of(nodes[at]) != work.targets[at]
+  claim any wave in work.steps {
+    any step in wave {
+      step.node == nodes[at].name
+        and step.to == work.targets[at]
+        and step.leaves == work.changes[at]
+    }
+  }
+
+  prove work.wave_at[at] is not none
+
+  if work.parts.find_where(part => part.has(at)) is some(n)
+      and work.parts[n].find(at) is some(slot) {
+    prove work.steps[n][slot].node == nodes[at].name
+  }
+}
+
+proof fn steps_are_exact<V: Equal>(nodes: [Node<V>], plan: Plan<V>, work: Work<V>) {
+  require is_ordered(nodes, work), work.targets == rollout_promises.state_at_end(nodes, plan)
+  claim rollout_promises.has_exact_steps(nodes, plan, work.steps)
+}
+
+proof fn last_stop_is_the_end<V: Equal>(nodes: [Node<V>], work: Work<V>, state: [V?]) {
+  require is_ordered(nodes, work)
+  claim rollout_promises.is_stop(nodes, work.steps, work.steps.size, state)
+    == (state == work.targets)
+
+  if rollout_promises.is_stop(nodes, work.steps, work.steps.size, state) {
+    prove every at in 0..nodes.size { state[at] == work.targets[at] } by {
+      node_is_at_stop(nodes, work, work.steps.size, state, at)
+    }
+  } else {
+    prove every at, node in nodes {
+      if labeling.existing_of(node) != work.targets[at] {
+        any wave in work.steps {
+          any step in wave { step.node == node.name and step.to == work.targets[at] }
+        }
+      }
+    } by {
+      needed_step_exists(nodes, work, at)
+    }
+  }
+}
+
+proof fn switch_makes_the_change<V: Equal>(nodes: [Node<V>], work: Work<V>, at: Int, step_at: Int) {
+  require is_ordered(nodes, work), is_listed(nodes, work), 0 <= at < nodes.size
+  require switch_for(work.outline, work.sources, at) == step_at, nodes[at].accepts is not none
+
+  spec from = rollout_promises.value_now(nodes, at)
+  spec to = rollout_promises.value_in(nodes, work.targets, at)
+
+  require from != to
+
+  claim 0 <= step_at < nodes.size and labeling.existing_of(nodes[step_at]) != work.targets[step_at]
+  claim every current: Int {
+    every state: List<V?> {
+      if rollout_promises.is_stop(nodes, work.steps, current, state) {
+        rollout_promises.value_in(nodes, state, at)
+          == if state[step_at] == work.targets[step_at] { to } else { from }
+      }
+    }
+  } by {
+    stop_is_safe(nodes, work, current, state, at)
+    waves.nearer_source_decides(
+      work.tree,
+      work.sources,
+      landed_in(nodes, work, state),
+      work.outline.ids[at],
+    )
+  }
+
+  waves.nearer_source_decides(work.tree, work.sources, [], work.outline.ids[at])
+}
+
+proof fn leaves_are_exact<V: Equal>(nodes: [Node<V>], plan: Plan<V>, work: Work<V>) {
+  require is_ordered(nodes, work), is_listed(nodes, work)
+  require work.targets == rollout_promises.state_at_end(nodes, plan)
+  claim rollout_promises.lists_exact_leaves(nodes, plan, work.steps)
+
+  prove every n, wave in work.steps {
+    every slot, step in wave {
+      every change in step.leaves { rollout_promises.is_made_by(nodes, work.steps, step, change) }
+    }
+  } by {
+    if labeling.position_of(nodes, change.leaf) is some(at) {
+      prove is_change_at(nodes, work.targets, at, change)
+      prove labeling.position_of(nodes, step.node) == work.parts[n][slot]
+      switch_makes_the_change(nodes, work, at, work.parts[n][slot])
+    }
+  }
+
+  prove every at, node in nodes {
+    if node.accepts is not none
+        and rollout_promises.value_now(nodes, at)
+          != rollout_promises.value_at_end(nodes, plan, at) {
+      any wave in work.steps {
+        any step in wave {
+          any change in step.leaves { change.leaf == node.name }
+        }
+      }
+    }
+  } by {
+    if switch_for(work.outline, work.sources, at) is some(step_at) {
+      switch_makes_the_change(nodes, work, at, step_at)
+      needed_step_exists(nodes, work, step_at)
+    }
+  }
+}
+
+spec fn are_expected<V: Equal>(nodes: [Node<V>], plan: Plan<V>) -> Bool {
+  every node in nodes {
+    not rollout_promises.is_unexpected(plan, node)
+      and not rollout_promises.has_pin_in_the_way(plan, node)
+  }
+}
+
+proof fn rollout_promises_are_kept<V: Equal>(
+  nodes: [Node<V>],
+  plan: Plan<V>,
+  limit: Int?,
+  work: Work<V>,
+) {
+  require is_ordered(nodes, work), is_listed(nodes, work), are_expected(nodes, plan)
+  require work.targets == rollout_promises.state_at_end(nodes, plan)
+  require work.most >= 1, limit is none or limit == work.most
+  claim rollout_promises.are_kept(nodes, plan, limit, work.steps)
+
+  prove every current: Int {
+    every state: List<V?> {
+      every at in 0..nodes.size {
+        if rollout_promises.is_stop(nodes, work.steps, current, state) {
+          rollout_promises.is_unharmed(nodes, plan, state, at)
+        }
+      }
+    }
+  } by {
+    stop_is_safe(nodes, work, current, state, at)
+  }
+
+  prove every state: List<V?> {
+    rollout_promises.is_stop(nodes, work.steps, work.steps.size, state) == (state == work.targets)
+  } by {
+    last_stop_is_the_end(nodes, work, state)
+  }
+
+  steps_are_exact(nodes, plan, work)
+  leaves_are_exact(nodes, plan, work)
+  hierarchy.outlined_is_well_formed(nodes, work.outline)
+}
