@@ -45,7 +45,20 @@ fn print_plan(title: Str, found: Plan<Level>) {
   }
 }
 
+fn print_rollout(found: Plan<Level>, limit: Int) {
+  Console.print("Its rollout, {limit} steps at a time:")
+  for n, wave in overrides.rollout(fleet(), found, limit) {
+    Console.print("  wave {n + 1}:")
+    for step in wave {
+      Console.print("    {step.node}: {step.from?.name else "-"} to {step.to?.name else "-"}")
+      for it in step.leaves { Console.print("      {it.leaf} now has {it.to.name}") }
+    }
+  }
+}
+
 fn main() {
-  print_plan("The fewest overrides", overrides.plan(fleet()))
+  fewest = overrides.plan(fleet())
+  print_plan("The fewest overrides", fewest)
+  print_rollout(fewest, 4)
   print_plan("The smallest steps", overrides.plan_with_costs(fleet(), distance))
 }
