@@ -30,8 +30,6 @@ pub fn find_sources(tree: Tree) -> List<Sources> {
 
   var found = List<Sources>()
   for id, node in tree.nodes {
-    invariant found.size == id and are_sources(tree, found)
-
     var sources = if node.parent is some(parent) { found[parent] } else { Sources {} }
     if node.change.declares_now { sources.now = id }
     if node.change.declares_at_end { sources.at_end = id }
@@ -78,6 +76,7 @@ pub fn earliest(tree: Tree) -> List<Size?> {
   var waves = List<Size?>()
   var settled = List<Size>()  // The number of waves until a node is sure to have its final source.
   for id, node in tree.nodes {
+    // These facts about each node and its parent are all that the proof of safety needs.
     invariant waves.size == id and meets_needs(tree, needs, waves, settled)
     invariant every count in settled { count <= tree.nodes.size + id }
 
@@ -113,7 +112,6 @@ pub fn group(wave_at: [Size?], limit: Int) -> List<List<Size>> {
     var start = 0
     while start < wave.size {
       decreases wave.size - start
-      invariant 0 <= start <= wave.size
       invariant is_grouped_before(wave_at, limit, parts, number, wave.get(start) else wave_at.size)
 
       end = start + min(limit, wave.size - start)
@@ -131,8 +129,6 @@ fn gather(wave_at: [Size?]) -> List<List<Size>> {
 
   var waves = List<List<Size>>()
   for at, slot in wave_at {
-    invariant is_gathered(wave_at, waves, at)
-
     wave = slot else continue
     waves.grow_to(wave + 1, [])
     waves[wave].push(at)

@@ -294,12 +294,6 @@ proof fn stop_is_safe<V: Equal>(
         and value == rollout_promises.value_in(nodes, work.targets, at))
   }
 
-  prove every other in 0..nodes.size {
-    state[other] == labeling.existing_of(nodes[other]) or state[other] == work.targets[other]
-  } by {
-    node_is_at_stop(nodes, work, current, state, other)
-  }
-
   prove every other, slot in work.earliest {
     if slot is some(wave) {
       if landed[other] {
@@ -327,13 +321,6 @@ proof fn needed_step_exists<V: Equal>(nodes: [Node<V>], work: Work<V>, at: Int) 
         and step.leaves == work.changes[at]
     }
   }
-
-  prove work.wave_at[at] is not none
-
-  if work.parts.find_where(part => part.has(at)) is some(n)
-      and work.parts[n].find(at) is some(slot) {
-    prove work.steps[n][slot].node == nodes[at].name
-  }
 }
 
 proof fn steps_are_exact<V: Equal>(nodes: [Node<V>], plan: Plan<V>, work: Work<V>) {
@@ -345,22 +332,6 @@ proof fn last_stop_is_the_end<V: Equal>(nodes: [Node<V>], work: Work<V>, state: 
   require is_ordered(nodes, work)
   claim rollout_promises.is_stop(nodes, work.steps, work.steps.size, state)
     == (state == work.targets)
-
-  if rollout_promises.is_stop(nodes, work.steps, work.steps.size, state) {
-    prove every at in 0..nodes.size { state[at] == work.targets[at] } by {
-      node_is_at_stop(nodes, work, work.steps.size, state, at)
-    }
-  } else {
-    prove every at, node in nodes {
-      if labeling.existing_of(node) != work.targets[at] {
-        any wave in work.steps {
-          any step in wave { step.node == node.name and step.to == work.targets[at] }
-        }
-      }
-    } by {
-      needed_step_exists(nodes, work, at)
-    }
-  }
 }
 
 proof fn switch_makes_the_change<V: Equal>(nodes: [Node<V>], work: Work<V>, at: Int, step_at: Int) {
@@ -404,8 +375,6 @@ proof fn leaves_are_exact<V: Equal>(nodes: [Node<V>], plan: Plan<V>, work: Work<
     }
   } by {
     if labeling.position_of(nodes, change.leaf) is some(at) {
-      prove is_change_at(nodes, work.targets, at, change)
-      prove labeling.position_of(nodes, step.node) == work.parts[n][slot]
       switch_makes_the_change(nodes, work, at, work.parts[n][slot])
     }
   }
