@@ -98,6 +98,8 @@ These times are on one core. The costs were the distances between numbers, and c
 | 100,000 | 20 | 100,000 | 3 min | needs 80 GB |
 
 ## What's proved
+
+### Plans
 These are proved of `plan` and `plan_with_costs` themselves, in terms of your own nodes, for every list of nodes and every table of costs.
 
 **Applying the plan.** After `remove` and then `add`:
@@ -120,16 +122,28 @@ These are proved of `plan` and `plan_with_costs` themselves, in terms of your ow
 - Each `Problem` is true of your input, and so is the name or the cost in it. `cost_too_large` means that every valid placement costs more than an Int holds.
 - A repeated name, a missing parent, a cycle or a negative cost never gets a plan.
 
+### Rollouts
+These are proved of `rollout` itself, for every list of nodes, every plan and every limit. The plan starts from its `keep` and `remove`, and ends with its `keep` and `add`.
+- **It's safe to stop anywhere.** With the earlier waves applied, and any part of the current one, every leaf has the value that it had at the start or its final one, and every pin is as it was.
+- **It ends where the plan does.** After the last wave, each node declares just what the plan ends with, and every leaf accepts its value.
+- **The steps are exact.** Each node whose declaration has to change has one step, with the true `from` and `to`, and there are no others.
+- **So are the leaves.** Each leaf whose value changes is listed, and no other. Wherever the rollout stops, it has its listed new value if that step has landed, and otherwise its old one.
+- **No wave is empty or over the limit.**
+- **You get a rollout or a true reason.** A call comes to an end and doesn't panic, as long as memory lasts. It only fails for one of the reasons under "Rolling a plan out", which is true of the node or the limit that it names. If any of them holds, it fails.
+
 ### Where the proofs stop
 - **A value that you don't mention is never tried.** With your own costs, one that lies between two others may be cheaper for a group, so list it in `other_values`. "Forced" is also only among the values that you mention.
-- **They're checked for Int and Text values,** and the step to `is_forced()` and `is_value_forced()` for Int. The search in the middle works on numbers, so its proofs hold for any type. The code around it is the same for your own type, but isn't proved for it.
+- **They're checked for Int and Text values,** and the step to `is_forced()` and `is_value_forced()` for Int. The search and the ordering of the waves work on numbers, so their proofs hold for any type. The code around them is the same for your own type, but isn't proved for it.
 - **They take the cost function to be a table:** it has no effects, and gives the same answer for the same two values.
 
-The statements are in promises.stet and refusals.stet, in terms that labeling.stet defines and that call none of the package's code. overrides.stet claims them, and proved.stet has them proved for both types.
+The statements are in promises.stet, refusals.stet and rollout_promises.stet, in terms that they and labeling.stet define and that call none of the package's code. overrides.stet and rollout.stet claim them, and proved.stet has them proved for both types.
 
 ## What's only tested
 - The last tie-break, which picks the value that's mentioned first when cost, removals and additions all tie.
 - That `keep`, `remove` and `add` are in the order of the nodes.
+- That each step of a rollout is in the earliest wave that keeps every leaf on its present or final source, and that a limit cuts those waves into full ones and a rest.
+- That steps and their leaves are in the order of the nodes, with no leaf twice in a step.
+- Which reason a rollout gives if several hold, and that for a malformed hierarchy it's the same as in planning.
 - The wording of each `Problem` and `Refusal`.
 - That the cost function is called once for each ordered pair of different values.
 - That the time and memory of `plan` and `rollout` grow no faster than Size says (tests/growth.tests).
@@ -137,4 +151,4 @@ The statements are in promises.stet and refusals.stet, in terms that labeling.st
 
 tests/model.tests compares whole plans, with that tie-break and that order, against a model that tries every placement on random hierarchies of up to six nodes. It shares nothing with the code or the claims, so it also checks that they say what's meant. On larger ones, `plan` is compared with `plan_with_costs`, and test/large.stet checks known answers on a million nodes. The times under Size were measured, and nothing checks them.
 
-tests/rollout_model.tests compares whole rollouts, and refusals, against a model that tries every order of the steps on small random hierarchies, most of which have changed since planning.
+tests/rollout_model.tests compares whole rollouts, and refusals, against a model that tries every order of the steps on small random hierarchies, many of which have changed since planning. test/large.stet rolls out plans for a million nodes, flat and in chains.
