@@ -1,7 +1,7 @@
 # Notes
 
 ## Open questions about the spec
-- **May a node that's new since planning arrive with a declaration?** The plan neither started from one there nor ends with one, so the rollout is refused for an unexpected declaration, even if it's pinned or harmless. The alternative is a step that removes it, which would undo someone's edit unasked.
+- **What should happen when a listed step can't safely go last?** The ticket moves it to the end and leaves the other steps where they were, but some of those may depend on it. If a listed group is to take over the default x before the top changes to y, its leaves would have y in between, against rule 9. If the top is listed, and a leaf's copy goes before the top changes, the wrong step would list that leaf, against rule 11. Those rules outrank the ticket, so on such inputs the steps that depend on a listed one follow it (rule 16). The alternatives are to refuse, which rule 13 forbids, or to leave the listed step in its old wave, where it would stall steps that don't need it.
 
 ## Rules that must always hold
 1. Once the plan is applied, every leaf has a value that it accepts.
@@ -15,9 +15,11 @@
 9. Wherever a rollout stops, even inside a wave, every leaf has the value that it had at the start or its final one, and no pin has been touched.
 10. A finished rollout leaves exactly the plan's declarations on the nodes that exist, and every leaf accepts its value.
 11. A rollout has one step for each node whose declaration isn't yet the plan's, and no others. A leaf is listed by the step that changes its value, and nowhere else.
-12. Each step is in the earliest wave that leaves every leaf with its present source or its final one, whichever of that wave's steps have landed. A limit only cuts those waves up, in order. No wave is empty.
-13. A rollout is refused just for a limit below 1, a malformed hierarchy, a declaration (or a lack of one) that the plan neither started from nor ends with, a step on a pin, or a leaf that would end without a value that it accepts. The reason is true of the node that it names.
-14. A rollout's time grows in step with the number of nodes, at any depth.
+12. With no nodes to leave until last, each step is in the earliest wave that leaves every leaf with its present source or its final one, whichever of that wave's steps have landed. With or without them, a limit only cuts the waves up, in order, and no wave is empty.
+13. A rollout is refused just for a limit below 1, a malformed hierarchy, a declaration (or a lack of one) that the plan neither started from nor ends with, a step on a pin, or a leaf that would end without a value that it accepts. The reason is true of the node that it names, which may be one that's left until last.
+14. A rollout's time grows in step with the number of nodes, at any depth, and with the list of those to leave until last.
+15. That list changes only when steps are made. No step is lost, added or altered, and each lists the same leaves. An empty list changes nothing.
+16. The listed nodes' steps go together in a last wave of their own, and the other steps stay where they were, unless that would break rule 9 or 11. Then the steps that wait for no listed one stay where they were. The listed steps that others wait for come next, and then those others, each as early as the sources of rule 12 allow. The remaining listed steps go together at the end.
 
 ## Other rules
 - A declaration whose value changes counts as one disturbed, as does one that's removed. An addition disturbs nothing.
