@@ -32,10 +32,14 @@ Refusal is Shown {
 // Returns what's left to do to bring `nodes`, as they are now, to the plan's end. A wave's steps
 // may land in any order, and the next wave starts once they all have. Wherever that stops, each
 // leaf has the value that it has now or its final one. No wave has more than `limit` steps.
+//
+// The steps of the nodes named in `until_last` go together in a wave of their own at the end. Where
+// that would harm a leaf, the steps that depend on them follow them.
 pub fn rollout<V: Key + Copy + Owned>(
   nodes: [Node<V>],
   plan: Plan<V>,
   limit: Int? = none,
+  until_last: [Text] = [],
 ) -> List<List<Step<V>>> fails Problem | Refusal {
   claim terminates
   claim never panics
@@ -64,8 +68,14 @@ pub fn rollout<V: Key + Copy + Owned>(
   proof sources_give_values(nodes, targets, outline, tree, sources)
   changes = leaf_changes(nodes, targets, outline, sources)
 
-  earliest = waves.earliest(tree)
-  wave_at = outline.ids.map(id => earliest[id])
+  var schedule = waves.earliest(tree)
+  if not until_last.is_empty() {
+    names = Set.of(until_last)
+    is_listed = outline.order.map(at => names.has(nodes[at].name))
+    schedule = waves.put_off_safely(tree, schedule, is_listed)
+  }
+
+  wave_at = outline.ids.map(id => schedule[id])
   parts = waves.group(wave_at, most)
   steps = parts.map(part => {
     part.map(at => Step<V> {
@@ -82,7 +92,7 @@ pub fn rollout<V: Key + Copy + Owned>(
     tree,
     sources,
     changes,
-    earliest,
+    schedule,
     wave_at,
     most,
     parts,

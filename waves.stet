@@ -1,7 +1,7 @@
 // Orders the steps of a rollout, on a numbered tree. The order doesn't depend on the values, but
 // only on which nodes declare one now and at the end.
 
-part proofs/waves
+part deferral, proofs/waves
 
 import ./tree as numbered { NodeId }
 
@@ -47,7 +47,8 @@ type Needs { has_heir: Bool, hold: Size = 0 }
 
 // An addition with an heir has to land before anything changes between it and the heir's present
 // source, or at that source.
-fn needs_from_below(tree: Tree) -> List<Needs> {
+fn needs_from_below(tree: Tree, not_before: [Size]) -> List<Needs> {
+  require not_before.size == tree.nodes.size
   claim never panics
   claim are_needs(tree, result, 0)
 
@@ -60,19 +61,29 @@ fn needs_from_below(tree: Tree) -> List<Needs> {
 
     Needs { has_heir, hold } = needs[id]
     if has_heir and node.change is :nothing { needs[parent].has_heir = true }
-    needs[parent].hold = max(needs[parent].hold, hold + Int(has_heir and node.change is :add))
+    wait = if has_heir and node.change is :add { max(hold, not_before[id]) + 1 } else { hold }
+    needs[parent].hold = max(needs[parent].hold, wait)
   }
 
   needs
 }
 
 // Returns the earliest safe wave for each node's step, counted from 0, or none if it has no step.
-// A removal with an heir has to wait until the node would inherit from its final source.
 pub fn earliest(tree: Tree) -> List<Size?> {
   claim never panics
   claim is_safe(tree, result)
 
-  needs = needs_from_below(tree)
+  earliest_from(tree, List.filled(tree.nodes.size, 0))
+}
+
+// The same, with no step before the wave that `not_before` gives for its node. A removal with an
+// heir has to wait until the node would inherit from its final source.
+fn earliest_from(tree: Tree, not_before: [Size]) -> List<Size?> {
+  require not_before.size == tree.nodes.size
+  claim never panics
+  claim is_safe(tree, result)
+
+  needs = needs_from_below(tree, not_before)
   var waves = List<Size?>()
   var settled = List<Size>()  // The number of waves until a node is sure to have its final source.
   for id, node in tree.nodes {
@@ -82,7 +93,8 @@ pub fn earliest(tree: Tree) -> List<Size?> {
 
     Needs { has_heir, hold } = needs[id]
     above = if node.parent is some(parent) { settled[parent] } else { 0 }
-    wave = if has_heir and node.change is :remove { max(hold, above) } else { hold }
+    first = max(hold, not_before[id])
+    wave = if has_heir and node.change is :remove { max(first, above) } else { first }
     waves.push(if node.change.is_step { wave } else { none })
     settled.push(match node.change {
       :nothing => above

@@ -172,7 +172,7 @@ spec data Work<V> {
   tree: waves.Tree,
   sources: List<waves.Sources>,
   changes: List<List<LeafChange<V>>>,
-  earliest: List<Size?>,
+  schedule: List<Size?>,
   wave_at: List<Size?>,
   most: Int,
   parts: List<List<Size>>,
@@ -181,9 +181,9 @@ spec data Work<V> {
 
 spec fn is_ordered<V: Equal>(nodes: [Node<V>], work: Work<V>) -> Bool {
   is_tree_of(nodes, work.targets, work.outline, work.tree)
-    and waves.is_safe(work.tree, work.earliest)
+    and waves.is_safe(work.tree, work.schedule)
     and work.wave_at.size == nodes.size
-    and (every at, id in work.outline.ids { work.wave_at[at] == work.earliest[id] })
+    and (every at, id in work.outline.ids { work.wave_at[at] == work.schedule[id] })
     and waves.is_grouping(work.wave_at, work.most, work.parts)
     and work.changes.size == nodes.size
     and work.steps.size == work.parts.size
@@ -294,7 +294,7 @@ proof fn stop_is_safe<V: Equal>(
         and value == rollout_promises.value_in(nodes, work.targets, at))
   }
 
-  prove every other, slot in work.earliest {
+  prove every other, slot in work.schedule {
     if slot is some(wave) {
       if landed[other] {
         wave <= whole_wave(work, current)
@@ -306,7 +306,7 @@ proof fn stop_is_safe<V: Equal>(
     node_is_at_stop(nodes, work, current, state, work.outline.order[other])
   }
 
-  prove waves.is_stop(work.earliest, whole_wave(work, current), landed)
+  prove waves.is_stop(work.schedule, whole_wave(work, current), landed)
   values_follow_sources(nodes, work, state, at, nodes.size)
 }
 

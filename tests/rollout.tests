@@ -34,27 +34,35 @@ fn fleet() -> List<Node<Text>> {
   ]
 }
 
-test "a default is added before the copies go, and a pin has no step" {
-  expect from_the_start([
+fn time_zones() -> List<Node<Text>> {
+  [
     group("all"),
     leaf("a", "all", ["utc"], :declared("utc")),
     leaf("b", "all", ["utc", "gmt"], :declared("gmt")),
     leaf("c", "all", ["cet"], :pinned("cet")),
-  ]) == ["all ->utc", "a utc>-, b gmt>- [b gmt>utc]"]
+  ]
+}
+
+test "a default is added before the copies go, and a pin has no step" {
+  expect from_the_start(time_zones()) == ["all ->utc", "a utc>-, b gmt>- [b gmt>utc]"]
 }
 
 test "a default is replaced in one step, once its leaves no longer need it" {
   expect from_the_start(fleet()) == ["s ->x", "t x>y", "c y>-, d y>-, e y>-"]
 }
 
-test "a copy stays until the wrong value above it has gone" {
-  expect from_the_start([
+fn stray_defaults() -> List<Node<Text>> {
+  [
     group("t", existing: :declared("x")),
     group("g", "t", :declared("y")),
     device("a", "g", "x"),
     device("b", "t", "x"),
     group("e", "t", :declared("z")),
-  ]) == ["g y>-, b x>-, e z>-", "a x>-"]
+  ]
+}
+
+test "a copy stays until the wrong value above it has gone" {
+  expect from_the_start(stray_defaults()) == ["g y>-, b x>-, e z>-", "a x>-"]
 }
 
 test "an exception is added before the default that it overrides" {
@@ -171,4 +179,91 @@ test "a malformed hierarchy is refused as it is in planning" {
   nodes = fleet_with([("c", :declared("z"))]) + [extra]
   expect plan(nodes) fails (problem)
   expect resumed(nodes) fails Problem(problem)
+}
+
+fn leaving(nodes: [Node<Text>], names: [Text], limit: Int? = none) -> List<Text> {
+  written(rollout(nodes, plan(nodes), limit, until_last: names))
+}
+
+fn five_copies() -> List<Node<Text>> {
+  top = group<Text>("t", existing: :declared("x"))
+  [top] + ["a", "b", "c", "d", "e"].map(name => device(name, "t", "x"))
+}
+
+test "a listed step goes in a wave of its own at the end, and the limit cuts the waves afterward" {
+  expect leaving(five_copies(), ["b"]) == ["a x>-, c x>-, d x>-, e x>-", "b x>-"]
+  expect leaving(five_copies(), ["b"], 3) == ["a x>-, c x>-, d x>-", "e x>-", "b x>-"]
+}
+
+test "the list's order and repeats don't matter, and the last wave is cut too" {
+  expect leaving(five_copies(), ["e", "a", "c", "a"], 2)
+    == ["b x>-, d x>-", "a x>-, c x>-", "e x>-"]
+}
+
+test "a wave that's left empty is dropped" {
+  expect leaving(five_copies(), ["a", "b", "c", "d", "e"]) == ["a x>-, b x>-, c x>-, d x>-, e x>-"]
+}
+
+test "a listed step keeps its leaves" {
+  expect leaving(time_zones(), ["b"]) == ["all ->utc", "a utc>-", "b gmt>- [b gmt>utc]"]
+}
+
+test "listed steps from different waves go together" {
+  expect leaving(stray_defaults(), ["a", "b"]) == ["g y>-, e z>-", "a x>-, b x>-"]
+}
+
+test "a name stands for its node alone, and is ignored if it has no step or no node" {
+  nodes: List<Node<Text>> = [
+    group("t", existing: :declared("x")),
+    group("g", "t"),
+    device("a", "g", "x"),
+    device("b", "g", "x"),
+    device("c", "t", "x"),
+  ]
+
+  expect leaving(nodes, ["g", "q"]) == ["a x>-, b x>-, c x>-"]
+}
+
+test "a listed node is resumed, or refused, like any other" {
+  found = plan(five_copies())
+  var nodes = five_copies()
+  for at in [1, 3, 4, 5] { nodes[at].existing = :nothing }
+  expect written(rollout(nodes, found, until_last: ["b"])) == ["b x>-"]
+
+  nodes = five_copies()
+  nodes[2].existing = :declared("z")
+  expect rollout(nodes, found, until_last: ["b"]) fails Refusal.unexpected_declaration("b")
+
+  nodes[2].existing = :pinned("x")
+  expect rollout(nodes, found, until_last: ["b"]) fails Refusal.changes_pin("b")
+}
+
+test "an empty list changes nothing" {
+  nodes = each(fleet(), time_zones(), stray_defaults())
+  expect leaving(nodes, []) == from_the_start(nodes)
+}
+
+test "steps that would give a leaf a wrong value follow the listed step that they need" {
+  expect leaving(fleet(), ["s"]) == ["s ->x", "t x>y", "c y>-, d y>-, e y>-"]
+  expect leaving(fleet(), ["t"]) == ["s ->x", "t x>y", "c y>-, d y>-, e y>-"]
+  expect leaving(time_zones(), ["all"]) == ["all ->utc", "a utc>-, b gmt>- [b gmt>utc]"]
+}
+
+test "steps that don't need a listed one still go before it" {
+  expect leaving(stray_defaults(), ["g"]) == ["b x>-, e z>-", "g y>-", "a x>-"]
+}
+
+test "listed steps don't go together if one needs the other" {
+  expect leaving(stray_defaults(), ["a", "g"]) == ["b x>-, e z>-", "g y>-", "a x>-"]
+}
+
+// If a went first, it would keep x, and then get y from a step that doesn't list it.
+test "a step that lists a leaf is still the one that changes its value" {
+  nodes: List<Node<Text>> = [
+    group("t", existing: :declared("x")),
+    leaf("a", "t", ["y"], :declared("x")),
+    leaf("b", "t", ["y"]),
+  ]
+
+  expect leaving(nodes, ["t"]) == ["t x>y [b x>y]", "a x>- [a x>y]"]
 }
