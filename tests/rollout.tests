@@ -253,6 +253,11 @@ test "steps that don't need a listed one still go before it" {
   expect leaving(stray_defaults(), ["g"]) == ["b x>-, e z>-", "g y>-", "a x>-"]
 }
 
+test "a listed step that nothing needs doesn't stall those that wait for another" {
+  expect leaving(fleet(), ["s", "c"]) == ["s ->x", "t x>y", "d y>-, e y>-", "c y>-"]
+  expect leaving(stray_defaults(), ["g", "b", "e"]) == ["g y>-", "a x>-", "b x>-, e z>-"]
+}
+
 test "listed steps don't go together if one needs the other" {
   expect leaving(stray_defaults(), ["a", "g"]) == ["b x>-, e z>-", "g y>-", "a x>-"]
 }
