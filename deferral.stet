@@ -2,15 +2,26 @@
 
 part of waves
 
-// Puts the listed steps after all of the `usual` waves. Any step that has to wait for one of them
-// follows it, and the others stay where they were. The listed steps that nothing waits for go
-// together at the very end, where they can't stall those. Some waves may be left empty.
-pub fn put_off_safely(tree: Tree, usual: [Size?], is_listed: [Bool]) -> List<Size?> {
-  require is_listed.size == tree.nodes.size
+// The value that a node has, whether it's declared or inherited, now and at the end.
+pub data Values<V> { now: V?, at_end: V? }
+
+// Like `earliest`, but the listed steps go together after the others. If that would harm a leaf,
+// each step that has to wait for a listed one follows it. The listed steps that nothing waits for
+// still go at the very end, where they can't stall those. Some waves may be left empty.
+pub fn put_off<V: Equal>(tree: Tree, values: [Values<V>], is_listed: [Bool]) -> List<Size?> {
+  require values.size == tree.nodes.size, is_listed.size == tree.nodes.size
+
+  usual = earliest(tree)
+  count = count_waves(usual)
+  moved = List<Size?>.filled_by(tree.nodes.size, id => {
+    if is_listed[id] and usual[id] is not none { count } else { usual[id] }
+  })
+
+  needs = needs_from_below(tree, List.filled(tree.nodes.size, 0))
+  if is_harmless(tree, needs, values, moved) { return moved }
 
   // Steps that start after the usual waves take no more waves than they usually do.
-  count = count_waves(usual)
-  is_awaited = find_awaited(tree)
+  is_awaited = find_awaited(tree, needs)
   not_before = List<Size>.filled_by(tree.nodes.size, id => {
     if not is_listed[id] { 0 } else if is_awaited[id] { count } else { 2 * count }
   })
@@ -18,9 +29,47 @@ pub fn put_off_safely(tree: Tree, usual: [Size?], is_listed: [Bool]) -> List<Siz
   earliest_from(tree, not_before)
 }
 
+// A node is sure to have its present value in each wave before `steady`, and its final one in each
+// wave from `settled` on. The defaults are for a value that never changes.
+type Course { steady: Int = Int.max_value(), settled: Int = 0 }
+
+// Says whether each leaf keeps its present value until the step that should change it lands, and
+// has its final one from then on. Unlike `earliest`, this lets a leaf pass through another source
+// that has the right value, so a copy may go before the copy above it.
+fn is_harmless<V: Equal>(tree: Tree, needs: [Needs], values: [Values<V>], waves: [Size?]) -> Bool {
+  var courses = List<Course>()
+  for id, node in tree.nodes {
+    above = if node.parent is some(parent) { courses[parent] } else { Course {} }
+    wave = waves[id] else {
+      courses.push(if node.change is :keep { Course {} } else { above })
+      continue
+    }
+
+    Values { now, at_end } = values[id]
+    if node.change is :add and wave >= above.steady {
+      // What the node inherits may change before the addition hides it.
+      if needs[id].has_heir { return false }
+      is_repeat = node.parent is some(parent) and values[parent].at_end == at_end
+      settled = if is_repeat { min(wave + 1, above.settled) } else { wave + 1 }
+      courses.push(Course { steady: above.steady, settled })
+    } else if node.change is :remove and wave < above.settled {
+      // The removal may uncover a value that isn't yet the final one.
+      if needs[id].has_heir { return false }
+      is_repeat = node.parent is some(parent) and values[parent].now == now
+      steady = if is_repeat { max(wave, above.steady) } else { wave }
+      courses.push(Course { steady, settled: above.settled })
+    } else {
+      courses.push(
+        if now == at_end { Course {} } else { Course { steady: wave, settled: wave + 1 } }
+      )
+    }
+  }
+
+  true
+}
+
 // Says for each step whether `earliest` makes another wait for it.
-fn find_awaited(tree: Tree) -> List<Bool> {
-  needs = needs_from_below(tree, List.filled(tree.nodes.size, 0))
+fn find_awaited(tree: Tree, needs: [Needs]) -> List<Bool> {
   var is_awaited = List.filled(tree.nodes.size, false)
 
   // A removal with an heir waits for the steps up to its final source.

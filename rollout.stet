@@ -68,11 +68,12 @@ pub fn rollout<V: Key + Copy + Owned>(
   proof sources_give_values(nodes, targets, outline, tree, sources)
   changes = leaf_changes(nodes, targets, outline, sources)
 
-  var schedule = waves.earliest(tree)
-  if not until_last.is_empty() {
+  schedule = if until_last.is_empty() {
+    waves.earliest(tree)
+  } else {
     names = Set.of(until_last)
     is_listed = outline.order.map(at => names.has(nodes[at].name))
-    schedule = waves.put_off_safely(tree, schedule, is_listed)
+    waves.put_off(tree, values_from(nodes, targets, outline, sources), is_listed)
   }
 
   wave_at = outline.ids.map(id => schedule[id])
@@ -151,6 +152,19 @@ fn change_to<V: Equal>(node: Node<V>, target: V?) -> waves.Change {
   existing = node.existing.value() else return if target is none { :nothing } else { :add }
   wanted = target else return :remove
   if wanted == existing { :keep } else { :replace }
+}
+
+// Each node's value now and at the end, by its number.
+fn values_from<V: Copy + Owned>(
+  nodes: [Node<V>],
+  targets: [V?],
+  outline: hierarchy.Outline,
+  sources: [waves.Sources],
+) -> List<waves.Values<V>> {
+  sources.map(own => waves.Values<V> {
+    now: if own.now is some(id) { nodes[outline.order[id]].existing.value() } else { none },
+    at_end: if own.at_end is some(id) { targets[outline.order[id]] } else { none },
+  })
 }
 
 // Lists, for each node, the leaves whose value its step changes. A leaf goes from its present

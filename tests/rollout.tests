@@ -272,3 +272,27 @@ test "a step that lists a leaf is still the one that changes its value" {
 
   expect leaving(nodes, ["t"]) == ["t x>y [b x>y]", "a x>- [a x>y]"]
 }
+
+test "a copy needn't wait for a listed copy above it, which has the same value" {
+  nodes: List<Node<Text>> = [
+    group("t", existing: :declared("x")),
+    group("g", "t", :declared("x")),
+    device("a", "g", "x"),
+  ]
+
+  expect from_the_start(nodes) == ["g x>-", "a x>-"]
+  expect leaving(nodes, ["g"]) == ["a x>-", "g x>-"]
+  expect leaving(nodes, ["g", "a"]) == ["g x>-, a x>-"]
+}
+
+test "a copy needn't wait for a listed exception below it, which inherits the same value" {
+  nodes: List<Node<Text>> = [
+    group("t", existing: :declared("x")),
+    group("g", "t", :declared("x")),
+    leaf("a", "g", ["y"]),
+    leaf("b", "g", ["x"]),
+  ]
+
+  expect from_the_start(nodes) == ["a ->y [a x>y]", "g x>-"]
+  expect leaving(nodes, ["a"]) == ["g x>-", "a ->y [a x>y]"]
+}
