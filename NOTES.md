@@ -28,4 +28,6 @@
 - Nothing depends on the default of a group with no leaves, so it's removed if that saves anything, unless it's pinned.
 - No cost forbids a change. If the largest Int stands for "never", a hierarchy that needs just that one change still gets a plan, with that cost.
 - If a rollout could be refused for several reasons, the limit comes first, then a malformed hierarchy, then the first node with an unexpected declaration or a pin in the way, and then the first leaf that would end badly. A pin that's also unexpected is reported as unexpected.
+- To keep to rule 14, the test for a clash in rule 16 only knows until when each group has its present value, and from when it has its final one. If a leaf would only be safe thanks to a value that a group has in between, that counts as a clash. It takes a group whose value changes twice, and a step that adds what its node already inherits.
+- One clash anywhere puts the whole rollout in the second order of rule 16, where a copy waits for a listed copy above it even though they have the same value.
 - A hierarchy that mentions no value at all gets no plan, but that's no reason to refuse its rollout.

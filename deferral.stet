@@ -35,7 +35,8 @@ type Course { steady: Int = Int.max_value(), settled: Int = 0 }
 
 // Says whether each leaf keeps its present value until the step that should change it lands, and
 // has its final one from then on. Unlike `earliest`, this lets a leaf pass through another source
-// that has the right value, so a copy may go before the copy above it.
+// that has the right value, so a copy may go before the copy above it. It says no if a leaf would
+// rely on a value that a node has between its `steady` and `settled` waves.
 fn is_harmless<V: Equal>(tree: Tree, needs: [Needs], values: [Values<V>], waves: [Size?]) -> Bool {
   var courses = List<Course>()
   for id, node in tree.nodes {

@@ -2,7 +2,8 @@
 // model is written from the rules' words, and shares no code with the package.
 
 import overrides {
-  Existing, LeafChange, Node, Plan, Problem, Refusal, Step, plan_with_costs, rollout,
+  Choice, Declaration, Existing, LeafChange, Node, Plan, Problem, Refusal, Step, plan_with_costs,
+  rollout,
 }
 import random
 
@@ -50,11 +51,11 @@ fn World.is_safe(self, landed: Int) -> Bool {
   @leaves().all(at => [@source(0, at), @source(@steps(), at)].has(@source(landed, at)))
 }
 
-// The steps that each wave is the first to allow, in any safe series of waves.
-fn World.earliest_waves(self) -> List<Int> {
-  steps = @steps()
+// The steps that each wave is the first to allow, in any safe series of waves that starts once
+// `first` have landed, and ends with `steps`.
+fn World.earliest_waves(self, first: Int, steps: Int) -> List<Int> {
   safe = Set.of(subsets(steps).filter(landed => @is_safe(landed)))
-  var reached = Set.of([0]), placed = 0, waves = List<Int>()
+  var reached = Set.of([first]), placed = first, waves = List<Int>()
   while placed != steps {
     var next = 0
     for done in reached.keys() {
@@ -90,10 +91,26 @@ fn World.step(self, landed: Int, at: Int) -> Step<Int> {
   Step { node: @nodes[at].name, from: @now(at), to: @end(at), leaves }
 }
 
-fn World.expected(self, limit: Int?) -> List<List<Step<Int>>> {
+fn World.usual_waves(self) -> List<Int> {
+  waves = @earliest_waves(0, @steps())
+  expect stops(waves).all(landed => @is_safe(landed))
+  waves
+}
+
+// Every set of steps that may have landed when these waves stop.
+fn stops(waves: [Int]) -> List<Int> {
+  var found: List<Int> = [0], landed = 0
+  for wave in waves {
+    found.extend(subsets(wave).map(part => landed | part))
+    landed |= wave
+  }
+
+  found
+}
+
+fn World.expected(self, sets: [Int], limit: Int?) -> List<List<Step<Int>>> {
   var waves = List<List<Step<Int>>>(), landed = 0
-  for wave in @earliest_waves() {
-    expect subsets(wave).all(part => @is_safe(landed | part))
+  for wave in sets.filter(set => set != 0) {
     waves.push([])
     for at in @positions().filter(at => holds(wave, at)) {
       if limit == waves[waves.size - 1].size { waves.push([]) }
@@ -207,7 +224,7 @@ fn compare_with_model(world: World, limit: Int?) {
   } else if world.refusals().first() is some(reason) {
     expect rollout(world.nodes, world.found, limit) fails Refusal(reason)
   } else {
-    expect rollout(world.nodes, world.found, limit) == world.expected(limit)
+    expect rollout(world.nodes, world.found, limit) == world.expected(world.usual_waves(), limit)
   }
 }
 
@@ -233,4 +250,143 @@ test "a hierarchy with several faults is refused for the same one as in planning
   }
 
   compare_with_model(world, none)
+}
+
+// Adds a group, and plans for it to go from one declaration to another.
+fn World.push_edit(edit self, node: Str, parent: Text?, from: Int?, to: Int?) {
+  @nodes.push(Node { name: node, parent, accepts: none, existing: declaring(from) })
+  if from is some(value) { @found.remove.push(Declaration { node, value }) }
+  if to is some(value) {
+    @found.add.push(Declaration { node, value })
+    @found.choices.push(Choice { node, value, is_declared: true, alternatives: [] })
+  }
+}
+
+// Any edits at all, with two values so that they often repeat. A planner would choose few of them.
+fn arbitrary_world(edit rng: random.Rng) -> World {
+  var shape = List.filled_by(2 + rng.below(6), at => random_node("{at}", edit rng))
+  rearrange(edit shape, edit rng)
+  var world = World { nodes: [], found: Plan { cost: 0 } }
+  for at, node in shape {
+    from: Int? = if rng.below(2) == 0 { rng.below(2) } else { none }
+    to: Int? = if node.parent is none or rng.below(3) == 0 { rng.below(2) } else { none }
+    world.push_edit(node.name, node.parent, from, to)
+    if rng.below(3) == 0 { world.nodes[at].accepts = some([0, 1]) }
+  }
+
+  world
+}
+
+fn World.with_listed_last(self, listed: Int) -> List<Int> {
+  @usual_waves().map(wave => wave & ~listed) + [@steps() & listed]
+}
+
+// At every stop, a leaf has its new value if the step that usually lists it has landed, and
+// otherwise its old one.
+fn World.is_harmless(self, waves: [Int]) -> Bool {
+  usual = @expected(@usual_waves(), none).flat_map(wave => wave)
+  @leaves().all(leaf => {
+    step = usual.first_where(it => it.leaves.any(change => change.leaf == @nodes[leaf].name))
+    step_at = @nodes.find_where(node => node.name == step?.node)
+    stops(waves).all(landed => {
+      has_landed = step_at is some(at) and holds(landed, at)
+      @value(landed, leaf) == @value(if has_landed { @steps() } else { 0 }, leaf)
+    })
+  })
+}
+
+// The order for a list that clashes with the rules. A step waits for another if it's never safe
+// without it.
+fn World.with_followers(self, listed: Int) -> List<Int> {
+  steps = @steps()
+  safe = subsets(steps).filter(landed => @is_safe(landed))
+  var late = steps & listed, last = steps & listed
+  for at in @positions().filter(at => holds(steps, at)) {
+    var awaited = steps & listed & ~(1 << at)
+    for landed in safe.filter(landed => holds(landed, at)) { awaited &= landed }
+    if awaited != 0 { late |= 1 << at }
+    last &= ~awaited
+  }
+
+  @usual_waves().map(wave => wave & ~late) + @earliest_waves(steps & ~late, steps & ~last) + [last]
+}
+
+// Safety may then rest on a value that a group has only in passing, which NOTES.md says isn't
+// counted on. That takes a node that adds what it inherits, and a group that changes twice.
+fn World.may_rest_on_passing_value(self, waves: [Int]) -> Bool {
+  all_stops = stops(waves)
+  @positions().any(at => @now(at) is none and @end(at) is not none and @end(at) == @value(0, at))
+    and @positions().any(at => all_stops.any(early => {
+      @value(early, at) != @value(0, at)
+        and all_stops.any(
+          late => (early & late) == early and @value(late, at) != @value(@steps(), at)
+        )
+    }))
+}
+
+fn compare_list_with_model(world: World, listed: Int, limit: Int?) {
+  names = world.positions().filter(at => holds(listed, at)).map(at => world.nodes[at].name)
+  if malformation(world.nodes) is some(problem) {
+    expect rollout(world.nodes, world.found, limit, names) fails Problem(problem)
+  } else if world.refusals().first() is some(reason) {
+    expect rollout(world.nodes, world.found, limit, names) fails Refusal(reason)
+  } else {
+    compare_order(world, listed, limit, rollout(world.nodes, world.found, limit, names))
+  }
+}
+
+fn compare_order(world: World, listed: Int, limit: Int?, found: [List<Step<Int>>]) {
+  usual = rollout(world.nodes, world.found)
+  expect found.flat_map(wave => wave).sorted_by(step => step.node[..])
+    == usual.flat_map(wave => wave).sorted_by(step => step.node[..])
+
+  moved = world.with_listed_last(listed)
+  is_harmless = world.is_harmless(moved)
+  if is_harmless and found == world.expected(moved, limit) { return }
+
+  followed = world.with_followers(listed)
+  expect not is_harmless or world.may_rest_on_passing_value(moved)
+  expect world.is_harmless(followed) and found == world.expected(followed, limit)
+}
+
+test "listed steps go last if that's harmless, or else those that wait for them follow" (
+  seed: u64,
+) {
+  var rng = random.new(seed)
+  for _ in 0..10 {
+    for world in [random_world(edit rng), arbitrary_world(edit rng)] {
+      compare_list_with_model(world, 1 << rng.below(world.nodes.size), none)
+      compare_list_with_model(world, rng.below(1 << world.nodes.size), 1 + rng.below(3))
+    }
+  }
+}
+
+test "a copy may move down in one wave, under a listed default that still has its value" {
+  var world = World { nodes: [], found: Plan { cost: 0 } }
+  world.push_edit("a", none, 1, 0)
+  world.push_edit("b", "a", 1, none)
+  world.push_edit("c", "b", none, 1)
+  world.push_edit("d", "c", none, 0)
+  world.nodes[3].accepts = some([0])
+
+  moved = world.with_listed_last(0b1001)
+  expect world.is_harmless(moved)
+  expect rollout(world.nodes, world.found, until_last: ["a", "d"]) == world.expected(moved, none)
+}
+
+// If b and e simply went last, c and d would land together while b had 1, between two spells of 0.
+test "a value that a group has only in passing isn't counted on" {
+  var world = World { nodes: [], found: Plan { cost: 0 } }
+  world.push_edit("a", none, 0, 1)
+  world.push_edit("b", "a", none, 0)
+  world.push_edit("c", "b", 1, none)
+  world.push_edit("d", "c", none, 1)
+  world.push_edit("e", "d", none, 0)
+  world.nodes[4].accepts = some([0])
+
+  listed = 0b10010
+  moved = world.with_listed_last(listed)
+  expect world.is_harmless(moved) and world.may_rest_on_passing_value(moved)
+  expect rollout(world.nodes, world.found, until_last: ["b", "e"])
+    == world.expected(world.with_followers(listed), none)
 }
