@@ -39,8 +39,10 @@ fn main() {
   for wave in overrides.rollout(nodes, found) {
     Console.print(wave.map(step => step.node).join(" "))
   }
+
+  Console.print("{overrides.rollout(nodes, found, until_last: ["b"]).size}")
 }
 END
 
 stet release
-test "$(out/main)" = "$(printf 'all=utc\nb=jst\n9 1\nb\nall')"
+test "$(out/main)" = "$(printf 'all=utc\nb=jst\n9 1\nb\nall\n2')"

@@ -53,13 +53,31 @@ fn chain_of_copies_with_leaves(depth: Size) -> List<Node<Int>> {
 }
 
 // `last` is the node of the very last step.
-fn roll_out(title: Str, nodes: [Node<Int>], wave_sizes: [Int], last: Str) {
+fn roll_out(title: Str, nodes: [Node<Int>], wave_sizes: [Int], last: Str, listed: [Text] = []) {
   found = overrides.plan(nodes)
   start = Clock.monotonic()
-  waves = overrides.rollout(nodes, found)
+  waves = overrides.rollout(nodes, found, until_last: listed)
   Console.print("rollout of {title}: {Clock.monotonic() - start}")
   if waves.map(wave => Int(wave.size)) != wave_sizes or waves.last()?.last()?.node != last {
     panic("rollout of {title}: {waves.size} waves, with the wrong steps")
+  }
+}
+
+// A million copies of the top's value, with every second one left until last.
+fn leave_half_until_last() {
+  names = List.filled_by(1_000_000, n => "leaf{n}")
+  var nodes: List<Node<Text>> = [group("t", existing: :declared("x"))]
+  for name in names { nodes.push(leaf(name, "t", ["x"], :declared("x"))) }
+
+  listed = List.filled_by(500_000, n => names[2 * n])
+  others = List.filled_by(500_000, n => names[2 * n + 1])
+  found = overrides.plan(nodes)
+  start = Clock.monotonic()
+  waves = overrides.rollout(nodes, found, until_last: listed)
+  Console.print("rollout with 500,000 of 1,000,000 listed: {Clock.monotonic() - start}")
+  if waves.map(wave => wave.map(step => step.node)) != [others, listed]
+      or waves.any(wave => wave.any(step => step.from != "x" or step.to is not none)) {
+    panic("rollout with 500,000 listed: {waves.size} waves, with the wrong steps")
   }
 }
 
@@ -83,4 +101,17 @@ fn main() {
   roll_out("1,000,000 devices", fleet(1_000_000, 1000, 20), [951, 1_000_000], "device999999")
   roll_out("1,000,000 groups deep", chain_of_copies(1_000_000), [999_998, 1], "1000000")
   roll_out("499,999 waves", chain_of_copies_with_leaves(500_000), List.filled(499_999, 1), "500000")
+
+  leave_half_until_last()
+  copies = chain_of_copies_with_leaves(500_000)
+  roll_out("a chain, all listed", copies, [499_999], "500000", copies.map(node => node.name))
+
+  // Every other step needs the top's, and only the first device's can go at the very end.
+  devices = fleet(1_000_000, 1000, 1)
+  roll_out("a listed default", devices, [1, 999_999, 1], "device0", ["all", "device0"])
+
+  // Each removal waits for the one above, and they all wait for the listed one at the top.
+  var blocked = chain_of_copies_with_leaves(500_000)
+  blocked[1].existing = :declared(8)
+  roll_out("a listed chain that clashes", blocked, List.filled(499_999, 1), "500000", ["2"])
 }

@@ -118,4 +118,10 @@ test "a rollout takes a fixed amount for each node, at any depth" (reach: Scale,
 
   limits = tasks.Limits { cpu: :total(2us * size), memory: 2000 * size }
   expect tasks.isolated(limits, () => rollout(nodes, found, limit: 1).size) == steps
+
+  // The budget is the same with a list, however much of the hierarchy it names.
+  for one_in in [1, 2, size] {
+    names = nodes.filter(_ => rng.below(one_in) == 0).map(node => node.name)
+    expect tasks.isolated(limits, () => rollout(nodes, found, 1, names).size) == steps
+  }
 }
