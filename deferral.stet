@@ -10,6 +10,8 @@ pub data Values<V> { now: V?, at_end: V? }
 // still go at the very end, where they can't stall those. Some waves may be left empty.
 pub fn put_off<V: Equal>(tree: Tree, values: [Values<V>], is_listed: [Bool]) -> List<Size?> {
   require values.size == tree.nodes.size, is_listed.size == tree.nodes.size
+  claim never panics
+  claim if are_values(tree, values) { keeps_values(tree, values, result) }
 
   usual = earliest(tree)
   count = count_waves(usual)
@@ -17,10 +19,28 @@ pub fn put_off<V: Equal>(tree: Tree, values: [Values<V>], is_listed: [Bool]) -> 
     if is_listed[id] and usual[id] is not none { count } else { usual[id] }
   })
 
-  needs = needs_from_below(tree, List.filled(tree.nodes.size, 0))
+  needs = usual_needs(tree)
   if is_harmless(tree, needs, values, moved) { return moved }
 
-  // Steps that start after the usual waves take no more waves than they usually do.
+  followed = with_followers(tree, needs, is_listed, count)
+  proof if are_values(tree, values) { safe_waves_keep_values(tree, values, followed) }
+  followed
+}
+
+fn usual_needs(tree: Tree) -> List<Needs> {
+  claim never panics
+  claim marks_heirs(tree, result)
+
+  needs_from_below(tree, List.filled(tree.nodes.size, 0))
+}
+
+// Starts the listed steps that others wait for after the `count` usual waves. Those and their
+// followers take no more waves than usual, so the other listed steps go after twice as many.
+fn with_followers(tree: Tree, needs: [Needs], is_listed: [Bool], count: Size) -> List<Size?> {
+  require needs.size == is_listed.size == tree.nodes.size, count <= 2 * tree.nodes.size
+  claim never panics
+  claim is_safe(tree, result)
+
   is_awaited = find_awaited(tree, needs)
   not_before = List<Size>.filled_by(tree.nodes.size, id => {
     if not is_listed[id] { 0 } else if is_awaited[id] { count } else { 2 * count }
@@ -38,8 +58,17 @@ type Course { steady: Int = Int.max_value(), settled: Int = 0 }
 // that has the right value, so a copy may go before the copy above it. It says no if a leaf would
 // rely on a value that a node has between its `steady` and `settled` waves.
 fn is_harmless<V: Equal>(tree: Tree, needs: [Needs], values: [Values<V>], waves: [Size?]) -> Bool {
+  require needs.size == values.size == waves.size == tree.nodes.size
+  spec is_sound =
+    are_values(tree, values) and marks_heirs(tree, needs) and has_each_step(tree, waves)
+  claim never panics
+  claim if result and is_sound { keeps_values(tree, values, waves) }
+
   var courses = List<Course>()
   for id, node in tree.nodes {
+    invariant courses.size == id
+      and if is_sound { are_courses(tree, needs, values, waves, courses) }
+
     above = if node.parent is some(parent) { courses[parent] } else { Course {} }
     wave = waves[id] else {
       courses.push(if node.change is :keep { Course {} } else { above })

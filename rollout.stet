@@ -68,8 +68,12 @@ pub fn rollout<V: Key + Copy + Owned>(
   proof sources_give_values(nodes, targets, outline, tree, sources)
   changes = leaf_changes(nodes, targets, outline, sources)
 
+  spec values = values_at_sources(nodes, targets, outline, sources)
+  proof values_are_inherited(nodes, targets, outline, tree, sources)
   schedule = if until_last.is_empty() {
-    waves.earliest(tree)
+    earliest = waves.earliest(tree)
+    proof waves.safe_waves_keep_values(tree, values, earliest)
+    earliest
   } else {
     names = Set.of(until_last)
     is_listed = outline.order.map(at => names.has(nodes[at].name))
@@ -93,6 +97,7 @@ pub fn rollout<V: Key + Copy + Owned>(
     tree,
     sources,
     changes,
+    values,
     schedule,
     wave_at,
     most,
@@ -155,12 +160,14 @@ fn change_to<V: Equal>(node: Node<V>, target: V?) -> waves.Change {
 }
 
 // Each node's value now and at the end, by its number.
-fn values_from<V: Copy + Owned>(
+fn values_from<V: Equal + Copy + Owned>(
   nodes: [Node<V>],
   targets: [V?],
   outline: hierarchy.Outline,
   sources: [waves.Sources],
 ) -> List<waves.Values<V>> {
+  claim result == values_at_sources(nodes, targets, outline, sources)
+
   sources.map(own => waves.Values<V> {
     now: if own.now is some(id) { nodes[outline.order[id]].existing.value() } else { none },
     at_end: if own.at_end is some(id) { targets[outline.order[id]] } else { none },

@@ -1,7 +1,7 @@
 // Orders the steps of a rollout, on a numbered tree. The order doesn't depend on the values, but
 // only on which nodes declare one now and at the end.
 
-part deferral, proofs/waves
+part deferral, proofs/waves, proofs/deferral
 
 import ./tree as numbered { NodeId }
 
@@ -48,13 +48,13 @@ type Needs { has_heir: Bool, hold: Size = 0 }
 // An addition with an heir has to land before anything changes between it and the heir's present
 // source, or at that source.
 fn needs_from_below(tree: Tree, not_before: [Size]) -> List<Needs> {
-  require not_before.size == tree.nodes.size
+  proved require not_before.size == tree.nodes.size, latest(not_before) <= 4 * tree.nodes.size
   claim never panics
-  claim are_needs(tree, result, 0)
+  claim are_needs(tree, not_before, result, 0)
 
   var needs = tree.nodes.map(node => Needs { has_heir: node.is_leaf })
   for id, node in reverse tree.nodes {
-    invariant are_needs(tree, needs, id)
+    invariant are_needs(tree, not_before, needs, id)
 
     parent = node.parent else continue
     if node.change.declares_now { continue }
@@ -71,7 +71,7 @@ fn needs_from_below(tree: Tree, not_before: [Size]) -> List<Needs> {
 // Returns the earliest safe wave for each node's step, counted from 0, or none if it has no step.
 pub fn earliest(tree: Tree) -> List<Size?> {
   claim never panics
-  claim is_safe(tree, result)
+  claim is_safe(tree, result) and are_before(result, 2 * tree.nodes.size)
 
   earliest_from(tree, List.filled(tree.nodes.size, 0))
 }
@@ -79,17 +79,17 @@ pub fn earliest(tree: Tree) -> List<Size?> {
 // The same, with no step before the wave that `not_before` gives for its node. A removal with an
 // heir has to wait until the node would inherit from its final source.
 fn earliest_from(tree: Tree, not_before: [Size]) -> List<Size?> {
-  require not_before.size == tree.nodes.size
+  proved require not_before.size == tree.nodes.size, latest(not_before) <= 4 * tree.nodes.size
   claim never panics
-  claim is_safe(tree, result)
+  claim is_safe(tree, result) and are_before(result, latest(not_before) + 2 * tree.nodes.size)
 
   needs = needs_from_below(tree, not_before)
   var waves = List<Size?>()
   var settled = List<Size>()  // The number of waves until a node is sure to have its final source.
   for id, node in tree.nodes {
     // These facts about each node and its parent are all that the proof of safety needs.
-    invariant waves.size == id and meets_needs(tree, needs, waves, settled)
-    invariant every count in settled { count <= tree.nodes.size + id }
+    invariant waves.size == id and meets_needs(tree, not_before, needs, waves, settled)
+    invariant every count in settled { count <= latest(not_before) + tree.nodes.size + id }
 
     Needs { has_heir, hold } = needs[id]
     above = if node.parent is some(parent) { settled[parent] } else { 0 }
@@ -104,7 +104,7 @@ fn earliest_from(tree: Tree, not_before: [Size]) -> List<Size?> {
     })
   }
 
-  proof meeting_needs_is_safe(tree, needs, waves, settled)
+  proof meeting_needs_is_safe(tree, not_before, needs, waves, settled)
   waves
 }
 

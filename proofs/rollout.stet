@@ -98,6 +98,46 @@ proof fn sources_give_values<V: Equal>(
   }
 }
 
+spec fn values_at_sources<V: Equal>(
+  nodes: [Node<V>],
+  targets: [V?],
+  outline: hierarchy.Outline,
+  sources: [waves.Sources],
+) -> [waves.Values<V>] {
+  sources.map(own => waves.Values<V> {
+    now: value_at_source(rollout_promises.state_now(nodes), outline, own.now),
+    at_end: value_at_source(targets, outline, own.at_end),
+  })
+}
+
+// `values` has each node's value now and at the end, which is its own if it declares one.
+spec fn have_values<V: Equal>(
+  nodes: [Node<V>],
+  targets: [V?],
+  outline: hierarchy.Outline,
+  values: [waves.Values<V>],
+) -> Bool {
+  values.size == nodes.size == targets.size == outline.ids.size and every at, id in outline.ids {
+    values.get(id) is some(own)
+      and own.now == rollout_promises.value_now(nodes, at)
+      and own.at_end == rollout_promises.value_in(nodes, targets, at)
+  }
+}
+
+proof fn values_are_inherited<V: Equal>(
+  nodes: [Node<V>],
+  targets: [V?],
+  outline: hierarchy.Outline,
+  tree: waves.Tree,
+  sources: [waves.Sources],
+) {
+  require is_tree_of(nodes, targets, outline, tree), give_values(nodes, targets, outline, sources)
+  require waves.are_sources(tree, sources)
+
+  spec values = values_at_sources(nodes, targets, outline, sources)
+  claim waves.are_values(tree, values) and have_values(nodes, targets, outline, values)
+}
+
 spec fn ends_well<V: Equal>(nodes: [Node<V>], targets: [V?], at: Int) -> Bool {
   if nodes.get(at)?.accepts is some(accepted) {
     rollout_promises.value_in(nodes, targets, at) is some(value) and accepted.has(value)
@@ -172,6 +212,7 @@ spec data Work<V> {
   tree: waves.Tree,
   sources: List<waves.Sources>,
   changes: List<List<LeafChange<V>>>,
+  values: List<waves.Values<V>>,
   schedule: List<Size?>,
   wave_at: List<Size?>,
   most: Int,
@@ -181,7 +222,7 @@ spec data Work<V> {
 
 spec fn is_ordered<V: Equal>(nodes: [Node<V>], work: Work<V>) -> Bool {
   is_tree_of(nodes, work.targets, work.outline, work.tree)
-    and waves.is_safe(work.tree, work.schedule)
+    and waves.keeps_values(work.tree, work.values, work.schedule)
     and work.wave_at.size == nodes.size
     and (every at, id in work.outline.ids { work.wave_at[at] == work.schedule[id] })
     and waves.is_grouping(work.wave_at, work.most, work.parts)
@@ -203,6 +244,7 @@ spec fn is_listed<V: Equal>(nodes: [Node<V>], work: Work<V>) -> Bool {
   work.sources.size == nodes.size
     and waves.are_sources(work.tree, work.sources)
     and give_values(nodes, work.targets, work.outline, work.sources)
+    and have_values(nodes, work.targets, work.outline, work.values)
     and lists_changes(nodes, work.targets, work.outline, work.sources, work.changes, nodes.size)
 }
 
@@ -247,30 +289,22 @@ proof fn node_is_at_stop<V: Equal>(
   }
 }
 
-proof fn values_follow_sources<V: Equal>(
-  nodes: [Node<V>],
-  work: Work<V>,
-  state: [V?],
-  at: Int,
-  steps: Int,
-) {
+proof fn values_agree<V: Equal>(nodes: [Node<V>], work: Work<V>, state: [V?], at: Int, steps: Int) {
   require is_tree_of(nodes, work.targets, work.outline, work.tree)
-  require is_between(nodes, work.targets, state), 0 <= at < nodes.size, steps >= 0
-
-  spec landed = landed_in(nodes, work, state)
-  spec value = rollout_promises.value_within(nodes, state, at, steps)
-  claim if waves.is_untouched(work.tree, landed, work.outline.ids[at]) {
-    value == rollout_promises.value_within(nodes, rollout_promises.state_now(nodes), at, steps)
-  }
-
-  claim if waves.is_finished(work.tree, landed, work.outline.ids[at]) {
-    value == rollout_promises.value_within(nodes, work.targets, at, steps)
-  }
+  require have_values(nodes, work.targets, work.outline, work.values)
+  require is_between(nodes, work.targets, state), 0 <= at < nodes.size
+  require work.outline.ids[at] <= steps
+  claim rollout_promises.value_within(nodes, state, at, steps) == waves.value_after(
+    work.tree,
+    work.values,
+    landed_in(nodes, work, state),
+    work.outline.ids[at],
+  )
 
   decreases steps
 
-  if steps > 0 and labeling.parent_of(nodes, at) is some(parent) {
-    values_follow_sources(nodes, work, state, parent, steps - 1)
+  if labeling.parent_of(nodes, at) is some(parent) {
+    values_agree(nodes, work, state, parent, steps - 1)
   }
 }
 
@@ -282,16 +316,17 @@ proof fn stop_is_safe<V: Equal>(
   at: Int,
 ) {
   require is_ordered(nodes, work), rollout_promises.is_stop(nodes, work.steps, current, state)
-  require 0 <= at < nodes.size
+  require have_values(nodes, work.targets, work.outline, work.values), 0 <= at < nodes.size
 
   spec landed = landed_in(nodes, work, state)
-  spec id = work.outline.ids[at]
-  spec value = rollout_promises.value_in(nodes, state, at)
   claim is_between(nodes, work.targets, state)
   claim if nodes[at].accepts is not none {
-    (waves.is_untouched(work.tree, landed, id) and value == rollout_promises.value_now(nodes, at))
-      or (waves.is_finished(work.tree, landed, id)
-        and value == rollout_promises.value_in(nodes, work.targets, at))
+    rollout_promises.value_in(nodes, state, at)
+      == if landed.get(waves.switch_of(work.tree, work.outline.ids[at])) == true {
+        rollout_promises.value_in(nodes, work.targets, at)
+      } else {
+        rollout_promises.value_now(nodes, at)
+      }
   }
 
   prove every other, slot in work.schedule {
@@ -307,7 +342,7 @@ proof fn stop_is_safe<V: Equal>(
   }
 
   prove waves.is_stop(work.schedule, whole_wave(work, current), landed)
-  values_follow_sources(nodes, work, state, at, nodes.size)
+  values_agree(nodes, work, state, at, nodes.size)
 }
 
 // A node has a step just if it needs one.
@@ -353,15 +388,10 @@ proof fn switch_makes_the_change<V: Equal>(nodes: [Node<V>], work: Work<V>, at: 
     }
   } by {
     stop_is_safe(nodes, work, current, state, at)
-    waves.nearer_source_decides(
-      work.tree,
-      work.sources,
-      landed_in(nodes, work, state),
-      work.outline.ids[at],
-    )
+    waves.nearer_source_is_switch(work.tree, work.sources, work.outline.ids[at])
   }
 
-  waves.nearer_source_decides(work.tree, work.sources, [], work.outline.ids[at])
+  waves.nearer_source_is_switch(work.tree, work.sources, work.outline.ids[at])
 }
 
 proof fn leaves_are_exact<V: Equal>(nodes: [Node<V>], plan: Plan<V>, work: Work<V>) {

@@ -46,72 +46,98 @@ pub spec fn is_finished(tree: Tree, landed: [Bool], id: Int) -> Bool {
     or if node.parent is some(parent) { is_finished(tree, landed, parent) }
 }
 
+spec fn has_each_step(tree: Tree, waves: [Size?]) -> Bool {
+  waves.size == tree.nodes.size
+    and every id, slot in waves { (slot is not none) == tree.nodes[id].change.is_step }
+}
+
 // Each step has a wave, and wherever the waves stop, each leaf has its present or its final source.
 pub spec fn is_safe(tree: Tree, waves: [Size?]) -> Bool {
-  waves.size == tree.nodes.size
-    and (every id, slot in waves { (slot is not none) == tree.nodes[id].change.is_step })
-    and every current: Int {
-      every landed: List<Bool> {
-        every id, node in tree.nodes {
-          if is_stop(waves, current, landed) and node.is_leaf {
-            is_untouched(tree, landed, id) or is_finished(tree, landed, id)
-          }
+  has_each_step(tree, waves) and every current: Int {
+    every landed: List<Bool> {
+      every id, node in tree.nodes {
+        if is_stop(waves, current, landed) and node.is_leaf {
+          is_untouched(tree, landed, id) or is_finished(tree, landed, id)
         }
       }
     }
+  }
 }
 
 // The nearer of a node's two sources, or -1 if it has neither.
 pub spec fn nearer(sources: Sources) -> Int { max(sources.now else -1, sources.at_end else -1) }
 
-pub proof fn nearer_source_decides(tree: Tree, found: [Sources], landed: [Bool], id: Int) {
-  require found.size == tree.nodes.size, are_sources(tree, found), 0 <= id < found.size
+// The nearest node at or above this one that declares a value, now or at the end, or else -1.
+pub spec fn switch_of(tree: Tree, id: Int) -> Int {
+  decreases max(id, 0)
 
-  spec source = nearer(found[id])
-  claim if tree.nodes.get(source) is some(node) {
-    if node.change.is_step {
-      (if is_untouched(tree, landed, id) { landed.get(source) != true })
-        and if is_finished(tree, landed, id) { landed.get(source) == true }
-    } else {
-      found[id].now == found[id].at_end
-    }
+  node = tree.nodes.get(id) else return -1
+  if node.change is not :nothing { return id }
+  if node.parent is some(parent) { switch_of(tree, parent) } else { -1 }
+}
+
+pub proof fn nearer_source_is_switch(tree: Tree, found: [Sources], id: Int) {
+  require found.size == tree.nodes.size, are_sources(tree, found), 0 <= id < found.size
+  claim switch_of(tree, id) == nearer(found[id])
+  claim if tree.nodes.get(switch_of(tree, id)) is some(node) {
+    node.change.is_step or found[id].now == found[id].at_end
   }
 
   decreases id
 
-  if tree.nodes[id].parent is some(parent) { nearer_source_decides(tree, found, landed, parent) }
+  if tree.nodes[id].parent is some(parent) { nearer_source_is_switch(tree, found, parent) }
+}
+
+spec fn latest(not_before: [Size]) -> Int { not_before.max() else 0 }
+
+spec fn are_before(waves: [Size?], count: Int) -> Bool {
+  every slot in waves {
+    if slot is some(wave) { wave < count }
+  }
 }
 
 // The nodes from `first` on have passed their needs to their parents.
-spec fn are_needs(tree: Tree, needs: [Needs], first: Int) -> Bool {
-  needs.size == tree.nodes.size and every id, node in tree.nodes {
+spec fn are_needs(tree: Tree, not_before: [Size], needs: [Needs], first: Int) -> Bool {
+  not_before.size == needs.size == tree.nodes.size and every id, node in tree.nodes {
     own = needs[id]
     (if node.is_leaf { own.has_heir })
-      and own.hold <= tree.nodes.size - max(id + 1, first)
+      and own.hold <= latest(not_before) + tree.nodes.size - max(id + 1, first)
       and if id >= first and node.parent is some(parent) and not node.change.declares_now {
-        needs[parent].hold >= own.hold + Int(own.has_heir and node.change is :add)
+        needs[parent].hold >= own.hold
+          and (if own.has_heir and node.change is :add {
+            needs[parent].hold > max(own.hold, not_before[id])
+          })
           and if own.has_heir and node.change is :nothing { needs[parent].has_heir }
       }
   }
 }
 
 // The first `waves.size` nodes wait as long as they have to, and aren't called settled too early.
-spec fn meets_needs(tree: Tree, needs: [Needs], waves: [Size?], settled: [Size]) -> Bool {
-  settled.size == waves.size <= needs.size == tree.nodes.size and every id, slot in waves {
-    node = tree.nodes[id]
-    above = if node.parent is some(parent) { settled[parent] } else { 0 }
-    (slot is not none) == node.change.is_step
-      and (node.change.declares_at_end or settled[id] >= above)
-      and if slot is some(wave) {
-        needs[id].hold <= wave < settled[id]
-          and (node.change is :remove or wave == needs[id].hold)
-          and if needs[id].has_heir and node.change is :remove { wave >= above }
-      }
-  }
+spec fn meets_needs(
+  tree: Tree,
+  not_before: [Size],
+  needs: [Needs],
+  waves: [Size?],
+  settled: [Size],
+) -> Bool {
+  not_before.size == needs.size
+    and settled.size == waves.size <= needs.size == tree.nodes.size
+    and every id, slot in waves {
+      node = tree.nodes[id]
+      above = if node.parent is some(parent) { settled[parent] } else { 0 }
+      (slot is not none) == node.change.is_step
+        and (node.change.declares_at_end or settled[id] >= above)
+        and if slot is some(wave) {
+          needs[id].hold <= wave < settled[id]
+            and (node.change is :remove or wave == max(needs[id].hold, not_before[id]))
+            and if needs[id].has_heir and node.change is :remove { wave >= above }
+        }
+    }
 }
 
 proof fn heirs_are_safe(
   tree: Tree,
+  not_before: [Size],
   needs: [Needs],
   waves: [Size?],
   settled: [Size],
@@ -119,7 +145,8 @@ proof fn heirs_are_safe(
   landed: [Bool],
   id: Int,
 ) {
-  require are_needs(tree, needs, 0), meets_needs(tree, needs, waves, settled)
+  require are_needs(tree, not_before, needs, 0),
+    meets_needs(tree, not_before, needs, waves, settled)
   require waves.size == tree.nodes.size, is_stop(waves, current, landed), 0 <= id < waves.size
   claim if current < needs[id].hold { is_untouched(tree, landed, id) }
   claim if current >= settled[id] { is_finished(tree, landed, id) }
@@ -130,12 +157,19 @@ proof fn heirs_are_safe(
   decreases id
 
   if tree.nodes[id].parent is some(parent) {
-    heirs_are_safe(tree, needs, waves, settled, current, landed, parent)
+    heirs_are_safe(tree, not_before, needs, waves, settled, current, landed, parent)
   }
 }
 
-proof fn meeting_needs_is_safe(tree: Tree, needs: [Needs], waves: [Size?], settled: [Size]) {
-  require are_needs(tree, needs, 0), meets_needs(tree, needs, waves, settled)
+proof fn meeting_needs_is_safe(
+  tree: Tree,
+  not_before: [Size],
+  needs: [Needs],
+  waves: [Size?],
+  settled: [Size],
+) {
+  require are_needs(tree, not_before, needs, 0),
+    meets_needs(tree, not_before, needs, waves, settled)
   require waves.size == tree.nodes.size
   claim is_safe(tree, waves)
 
@@ -148,7 +182,7 @@ proof fn meeting_needs_is_safe(tree: Tree, needs: [Needs], waves: [Size?], settl
       }
     }
   } by {
-    heirs_are_safe(tree, needs, waves, settled, current, landed, id)
+    heirs_are_safe(tree, not_before, needs, waves, settled, current, landed, id)
   }
 }
 

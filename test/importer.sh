@@ -5,7 +5,7 @@ set -eu
 
 # An importer has to prove each `proved require` that generic code meets again, for its own type.
 # That takes the package's hardest proofs, and its release fails if one isn't found.
-if grep -n '^ *proved require' overrides.stet rollout.stet hierarchy.stet; then
+if grep -n '^ *proved require' overrides.stet rollout.stet hierarchy.stet deferral.stet; then
   echo "In generic code, write a plain require or a claim with a condition."
   exit 1
 fi
