@@ -42,16 +42,22 @@ fn cost_in<V: Key + Copy>(costs: Map<(V, V), Int>, from: V, to: V) -> Int {
 pub fn plan_fewest_ints(nodes: [Node<Int>]) -> Plan<Int> { overrides.plan(nodes) }
 pub fn plan_fewest_texts(nodes: [Node<Text>]) -> Plan<Text> { overrides.plan(nodes) }
 
-pub fn roll_out_ints(nodes: [Node<Int>], plan: Plan<Int>, limit: Int?) -> List<List<Step<Int>>> {
-  overrides.rollout(nodes, plan, limit)
+pub fn roll_out_ints(
+  nodes: [Node<Int>],
+  plan: Plan<Int>,
+  limit: Int?,
+  until_last: [Text],
+) -> List<List<Step<Int>>> {
+  overrides.rollout(nodes, plan, limit, until_last)
 }
 
 pub fn roll_out_texts(
   nodes: [Node<Text>],
   plan: Plan<Text>,
   limit: Int?,
+  until_last: [Text],
 ) -> List<List<Step<Text>>> {
-  overrides.rollout(nodes, plan, limit)
+  overrides.rollout(nodes, plan, limit, until_last)
 }
 
 // A choice is called forced exactly when every cheapest labeling makes it.

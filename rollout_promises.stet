@@ -16,6 +16,7 @@ pub spec fn are_kept<V: Equal>(
     and ends_as_planned(nodes, plan, waves)
     and has_exact_steps(nodes, plan, waves)
     and lists_exact_leaves(nodes, plan, waves)
+    and lists_leaves_at_nearest(nodes, plan, waves)
     and keeps_to_limit(limit, waves)
     and has_no_fault(nodes, plan)
 }
@@ -170,6 +171,36 @@ pub spec fn is_made_by<V: Equal>(
           == if state[step_at] == step.to { some(change.to) } else { change.from }
       }
     }
+  }
+}
+
+// Rule 15. Which step lists a leaf depends only on the nodes and the plan. By rule 11, so does all
+// else about the steps, except for their waves.
+pub spec fn lists_leaves_at_nearest<V: Equal>(
+  nodes: [Node<V>],
+  plan: Plan<V>,
+  waves: [List<Step<V>>],
+) -> Bool {
+  every wave in waves {
+    every step in wave {
+      every change in step.leaves {
+        labeling.position_of(nodes, change.leaf) is some(at)
+          and nearest_to_declare(nodes, plan, at, nodes.size) == step.node
+      }
+    }
+  }
+}
+
+// The first of the node and its nearest `steps` ancestors to declare anything, now or at the end.
+pub spec fn nearest_to_declare<V>(nodes: [Node<V>], plan: Plan<V>, at: Int, steps: Int) -> Text? {
+  decreases max(steps, 0)
+
+  node = try nodes.get(at)
+  if existing_of(node) is not none or end_of(plan, node) is not none { return node.name }
+  if steps > 0 {
+    nearest_to_declare(nodes, plan, try parent_of(nodes, at), steps - 1)
+  } else {
+    none
   }
 }
 

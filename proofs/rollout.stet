@@ -427,6 +427,49 @@ proof fn leaves_are_exact<V: Equal>(nodes: [Node<V>], plan: Plan<V>, work: Work<
   }
 }
 
+proof fn switch_is_nearest<V: Equal>(
+  nodes: [Node<V>],
+  plan: Plan<V>,
+  work: Work<V>,
+  at: Int,
+  steps: Int,
+) {
+  require is_tree_of(nodes, work.targets, work.outline, work.tree)
+  require work.targets == rollout_promises.state_at_end(nodes, plan)
+  require 0 <= at < nodes.size, work.outline.ids[at] <= steps
+  claim if work.outline.order.get(waves.switch_of(work.tree, work.outline.ids[at]))
+      is some(step_at) {
+    rollout_promises.nearest_to_declare(nodes, plan, at, steps) == nodes[step_at].name
+  }
+
+  decreases steps
+
+  if labeling.parent_of(nodes, at) is some(parent) {
+    switch_is_nearest(nodes, plan, work, parent, steps - 1)
+  }
+}
+
+proof fn leaves_are_at_nearest<V: Equal>(nodes: [Node<V>], plan: Plan<V>, work: Work<V>) {
+  require is_ordered(nodes, work), is_listed(nodes, work)
+  require work.targets == rollout_promises.state_at_end(nodes, plan)
+  claim rollout_promises.lists_leaves_at_nearest(nodes, plan, work.steps)
+
+  prove every n, wave in work.steps {
+    every slot, step in wave {
+      every change in step.leaves {
+        labeling.position_of(nodes, change.leaf) is some(at)
+          and rollout_promises.nearest_to_declare(nodes, plan, at, nodes.size)
+            == nodes[work.parts[n][slot]].name
+      }
+    }
+  } by {
+    if labeling.position_of(nodes, change.leaf) is some(at) {
+      waves.nearer_source_is_switch(work.tree, work.sources, work.outline.ids[at])
+      switch_is_nearest(nodes, plan, work, at, nodes.size)
+    }
+  }
+}
+
 spec fn are_expected<V: Equal>(nodes: [Node<V>], plan: Plan<V>) -> Bool {
   every node in nodes {
     not rollout_promises.is_unexpected(plan, node)
@@ -465,5 +508,6 @@ proof fn rollout_promises_are_kept<V: Equal>(
 
   steps_are_exact(nodes, plan, work)
   leaves_are_exact(nodes, plan, work)
+  leaves_are_at_nearest(nodes, plan, work)
   hierarchy.outlined_is_well_formed(nodes, work.outline)
 }
