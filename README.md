@@ -51,7 +51,7 @@ demo/main.stet is a longer example, with costs of its own and some ties. `stet b
 | `leaf(name, parent, accepts, existing)` | Describes a node that has to get one of `accepts`. `existing` is `:nothing` (the default), `:declared(v)` or `:pinned(v)`. |
 | `plan(nodes)` | Finds the fewest overrides: each change of value from a parent to a child costs 1. |
 | `plan_with_costs(nodes, cost, other_values)` | Finds the lowest total of `cost(parent's value, child's value)`, a whole number from 0 up. Groups choose among the values that the nodes mention, and the optional `other_values`. |
-| `rollout(nodes, plan, limit)` | Returns waves of steps that safely bring the nodes, as they are now, to either kind of plan. The optional `limit` is the most steps in a wave. |
+| `rollout(nodes, plan, limit, until_last)` | Returns waves of steps that safely bring the nodes, as they are now, to either kind of plan. The optional `limit` is the most steps in a wave, and the optional `until_last` names the nodes to leave until last. |
 
 Values can be of any type that can be a Map's key and owns its data, such as Text, Int or your own variant. Nodes can be in any order, and there can be several tops. Both planning calls fail with a `Problem` if a name is repeated, a parent is missing, there's a cycle, a leaf accepts nothing or is pinned to what it doesn't accept, there are no values at all, a cost is negative, or the lowest total doesn't fit in an Int.
 
@@ -64,7 +64,7 @@ A `Plan` has its `cost`, the lists `keep`, `remove` and `add`, and a `Choice` fo
 ## Rolling a plan out
 Send a wave's steps together, in any order, and start the next wave once they have all landed. Wherever that stops, even inside a wave, every leaf has the value that it had at the start or its final one.
 - **A `Step`** has a `node`, what it declares now (`from`) and what it declares at the end (`to`), either of which may be none. If it has both, replace the value in one go. Its `leaves` are those whose value it changes, each with its own `from` and `to`. Steps and leaves are in the order of the nodes.
-- **Each step is in the earliest wave** that leaves every leaf with its present source or its final one. A source is the nearest declaration at or above the leaf. A `limit` then cuts each larger wave, in order, into full waves and a last one with the rest. With nothing to do, there are no waves.
+- **Each step is in the earliest wave** that leaves every leaf with its present source or its final one, unless you leave some nodes until last. A source is the nearest declaration at or above the leaf. A `limit` then cuts each larger wave, in order, into full waves and a last one with the rest. With nothing to do, there are no waves.
 - **To resume,** call `rollout` again with the same plan and the nodes as they are now. You get only what's left. Nodes that have gone are ignored, and the plan declares nothing on a new one.
 - **The plan may no longer be the cheapest** for a hierarchy that has changed. The rollout is still safe, and planning again may find something better.
 - **To back out, undo the waves, last first,** by setting each step's node back to its `from`. Finish undoing one wave before you start on the one before it. That passes only through states that the rollout could have stopped in. Keep the waves that you sent, since a resumed rollout doesn't list them.
@@ -79,11 +79,34 @@ A malformed hierarchy fails with the same `Problem` as in planning: a repeated n
 | `ends_without_value(leaf)` | The leaf would end with no value. |
 | `ends_unaccepted(leaf)` | The leaf would end with a value that it doesn't accept. |
 
+### Leaving nodes until last
+One device that's switched off stalls every wave after its own. So name the nodes that are hard to reach, and get on with the rest. With the nodes and the plan of the first example:
+
+```stet
+for n, wave in overrides.rollout(nodes, plan, until_last: ["b"]) {
+  Console.print("wave {n + 1}: {wave.map(step => step.node).join(", ")}")
+}
+```
+```text
+wave 1: all
+wave 2: a
+wave 3: b
+```
+- **The listed nodes' steps go together in a wave of their own at the end,** in the order of the nodes. The other steps stay where they were, and a wave that's left empty is dropped. A `limit` then cuts the waves as usual, the last one too.
+- **Only the timing changes.** You get the same steps, with the same leaves, or the same refusal. Pass the list again when you resume.
+- **A name stands for that node alone,** and not for those under it. Repeats are ignored, as are names that have no step or aren't in the hierarchy.
+- **Safety comes first, so a listed step isn't always last.** If you list `all` above, `a` can't give up its copy first, or it would have no value. When the order above would give a leaf a wrong value, or change its value at a step that doesn't list it, you get this order instead:
+  1. The steps that wait for no listed one, in their usual waves.
+  2. The listed steps that others wait for, and those others, each as early as keeps every leaf on its present or final source.
+  3. The remaining listed steps, together.
+
+  So an unreachable node can still stall the steps in the second group. NOTES.md has one rare case that gets this order although the first would be safe.
+
 ## Size
 In planning, the number of different values, k, matters as much as the number of nodes. Depth doesn't matter at all.
 - **`plan`** takes k steps for each node. Each group needs about 60 bytes for each value.
 - **`plan_with_costs`** takes k² steps for each group, and for a leaf k for each value that it accepts. Its table of costs needs another 8k² bytes. So use `plan` if every change costs the same.
-- **`rollout`** takes a few steps for each node, each value that a leaf lists and each declaration in the plan, whatever k is. A million nodes take about 0.6 s, in a flat fleet or in a chain.
+- **`rollout`** takes a few steps for each node, each value that a leaf lists, each declaration in the plan and each name in `until_last`, whatever k is. A million nodes take about 0.6 s, in a flat fleet or in a chain, and under a second with half or all of them listed.
 
 These times are on one core. The costs were the distances between numbers, and costs with many ties can take three times as long.
 
@@ -123,17 +146,18 @@ These are proved of `plan` and `plan_with_costs` themselves, in terms of your ow
 - A repeated name, a missing parent, a cycle or a negative cost never gets a plan.
 
 ### Rollouts
-These are proved of `rollout` itself, for every list of nodes, every plan and every limit. The plan starts from its `keep` and `remove`, and ends with its `keep` and `add`.
+These are proved of `rollout` itself, for every list of nodes, every plan, every limit and every list to leave until last. The plan starts from its `keep` and `remove`, and ends with its `keep` and `add`.
 - **It's safe to stop anywhere.** With the earlier waves applied, and any part of the current one, every leaf has the value that it had at the start or its final one, and every pin is as it was.
 - **It ends where the plan does.** After the last wave, each node declares just what the plan ends with, and every leaf accepts its value.
 - **The steps are exact.** Each node whose declaration has to change has one step, with the true `from` and `to`, and there are no others.
 - **So are the leaves.** Each leaf whose value changes is listed, and no other. Wherever the rollout stops, it has its listed new value if that step has landed, and otherwise its old one.
+- **The list loses, adds and alters no step.** Whatever it names, the steps are as above, and a leaf is listed by the nearest node at or above it that declares a value, now or at the end.
 - **No wave is empty or over the limit.**
 - **You get a rollout or a true reason.** A call comes to an end and doesn't panic, as long as memory lasts. It only fails for one of the reasons under "Rolling a plan out", which is true of the node or the limit that it names. If any of them holds, it fails.
 
 ### Where the proofs stop
 - **A value that you don't mention is never tried.** With your own costs, one that lies between two others may be cheaper for a group, so list it in `other_values`. "Forced" is also only among the values that you mention.
-- **They're checked for Int and Text values,** and the step to `is_forced()` and `is_value_forced()` for Int. The search and the ordering of the waves work on numbers, so their proofs hold for any type. The code around them is the same for your own type, but isn't proved for it.
+- **They're checked for Int and Text values,** and the step to `is_forced()` and `is_value_forced()` for Int. The search and the usual ordering of the waves work on numbers, so their proofs hold for any type. The code around them, and the test of whether listed steps can go last, is the same for your own type, but isn't proved for it.
 - **They take the cost function to be a table:** it has no effects, and gives the same answer for the same two values.
 
 The statements are in promises.stet, refusals.stet and rollout_promises.stet, in terms that they and labeling.stet define and that call none of the package's code. overrides.stet and rollout.stet claim them, and proved.stet has them proved for both types.
@@ -141,7 +165,8 @@ The statements are in promises.stet, refusals.stet and rollout_promises.stet, in
 ## What's only tested
 - The last tie-break, which picks the value that's mentioned first when cost, removals and additions all tie.
 - That `keep`, `remove` and `add` are in the order of the nodes.
-- That each step of a rollout is in the earliest wave that keeps every leaf on its present or final source, and that a limit cuts those waves into full ones and a rest.
+- That, with no list or an empty one, each step of a rollout is in the earliest wave that keeps every leaf on its present or final source, and that a limit cuts those waves into full ones and a rest.
+- Which waves a list gives: that its steps go last when that's safe, that the others stay where they were, and the order that's used otherwise.
 - That steps and their leaves are in the order of the nodes, with no leaf twice in a step.
 - Which reason a rollout gives if several hold, and that for a malformed hierarchy it's the same as in planning.
 - The wording of each `Problem` and `Refusal`.
@@ -151,4 +176,4 @@ The statements are in promises.stet, refusals.stet and rollout_promises.stet, in
 
 tests/model.tests compares whole plans, with that tie-break and that order, against a model that tries every placement on random hierarchies of up to six nodes. It shares nothing with the code or the claims, so it also checks that they say what's meant. On larger ones, `plan` is compared with `plan_with_costs`, and test/large.stet checks known answers on a million nodes. The times under Size were measured, and nothing checks them.
 
-tests/rollout_model.tests compares whole rollouts, and refusals, against a model that tries every order of the steps on small random hierarchies, many of which have changed since planning. test/large.stet rolls out plans for a million nodes, flat and in chains.
+tests/rollout_model.tests compares whole rollouts, and refusals, against a model that tries every order of the steps on small random hierarchies, many of which have changed since planning. It does so with random lists too. test/large.stet rolls out plans for a million nodes, flat and in chains, with and without a list.

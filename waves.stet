@@ -1,5 +1,5 @@
-// Orders the steps of a rollout, on a numbered tree. The order doesn't depend on the values, but
-// only on which nodes declare one now and at the end.
+// Orders the steps of a rollout, on a numbered tree. The usual order doesn't depend on the values,
+// but only on which nodes declare one now and at the end.
 
 part deferral, proofs/waves, proofs/deferral
 
