@@ -388,7 +388,6 @@ proof fn switch_makes_the_change<V: Equal>(nodes: [Node<V>], work: Work<V>, at: 
     }
   } by {
     stop_is_safe(nodes, work, current, state, at)
-    waves.nearer_source_is_switch(work.tree, work.sources, work.outline.ids[at])
   }
 
   waves.nearer_source_is_switch(work.tree, work.sources, work.outline.ids[at])
