@@ -121,6 +121,7 @@ These times are on one core. The costs were the distances between numbers, and c
 | 100,000 | 20 | 100,000 | 3 min | needs 80 GB |
 
 ## What's proved
+The proofs cover Int and Text values. For a type of your own, see "Where the proofs stop".
 
 ### Plans
 These are proved of `plan` and `plan_with_costs` themselves, in terms of your own nodes, for every list of nodes and every table of costs.
@@ -131,7 +132,7 @@ These are proved of `plan` and `plan_with_costs` themselves, in terms of your ow
 - Each existing declaration is in exactly one of `keep` and `remove`, once, and nothing else is. No node gets two additions, or one beside a declaration that it keeps.
 - Only a pin repeats what its node would inherit.
 
-**It's the best.** The rivals are all the valid placements that use the nodes' values or `other_values`, and have no such repeats. A repeat doesn't change the cost.
+**It's the best.** A rival is any valid placement that uses the nodes' values or `other_values`, and in which only pins repeat what they'd inherit. Keeping other repeats would cost the same and could disturb less, but the plan still removes them.
 - `cost` is the plan's true cost, and no rival costs less.
 - No equally cheap rival disturbs fewer existing declarations, or disturbs as few and adds fewer.
 
@@ -150,14 +151,15 @@ These are proved of `rollout` itself, for every list of nodes, every plan, every
 - **It's safe to stop anywhere.** With the earlier waves applied, and any part of the current one, every leaf has the value that it had at the start or its final one, and every pin is as it was.
 - **It ends where the plan does.** After the last wave, each node declares just what the plan ends with, and every leaf accepts its value.
 - **The steps are exact.** Each node whose declaration has to change has one step, with the true `from` and `to`, and there are no others.
-- **So are the leaves.** Each leaf whose value changes is listed, and no other. Wherever the rollout stops, it has its listed new value if that step has landed, and otherwise its old one.
-- **The list loses, adds and alters no step.** Whatever it names, the steps are as above, and a leaf is listed by the nearest node at or above it that declares a value, now or at the end.
+- **Each step's `leaves` are exact.** A leaf whose value changes is in the step of the nearest node at or above it that declares a value, now or at the end. No other leaf is in any step. Wherever the rollout stops, the leaf has its `to` if that step has landed, and otherwise its `from`.
+- **`until_last` loses, adds and alters no step.** That the nodes it names do go last, when that's safe, is only tested.
 - **No wave is empty or over the limit.**
 - **You get a rollout or a true reason.** A call comes to an end and doesn't panic, as long as memory lasts. It only fails for one of the reasons under "Rolling a plan out", which is true of the node or the limit that it names. If any of them holds, it fails.
 
 ### Where the proofs stop
 - **A value that you don't mention is never tried.** With your own costs, one that lies between two others may be cheaper for a group, so list it in `other_values`. "Forced" is also only among the values that you mention.
-- **They're checked for Int and Text values,** and the step to `is_forced()` and `is_value_forced()` for Int. The search and the usual ordering of the waves work on numbers, so their proofs hold for any type. The code around them, and the test of whether listed steps can go last, is the same for your own type, but isn't proved for it.
+- **Other types of value are only partly covered.** The search and the usual order of the waves are proved for any type. The rest, including whether a step can safely be left until last, is the same code for your own type, but is only proved for Int and Text. What `is_forced()` and `is_value_forced()` mean is only proved for Int.
+- **A rollout is proved safe for the nodes that you passed.** If anything else changes the hierarchy while the waves are being sent, call `rollout` again.
 - **They take the cost function to be a table:** it has no effects, and gives the same answer for the same two values.
 
 The statements are in promises.stet, refusals.stet and rollout_promises.stet, in terms that they and labeling.stet define and that call none of the package's code. overrides.stet and rollout.stet claim them, and proved.stet has them proved for both types.
@@ -171,7 +173,7 @@ The statements are in promises.stet, refusals.stet and rollout_promises.stet, in
 - Which reason a rollout gives if several hold, and that for a malformed hierarchy it's the same as in planning.
 - The wording of each `Problem` and `Refusal`.
 - That the cost function is called once for each ordered pair of different values.
-- That the time and memory of `plan` and `rollout` grow no faster than Size says (tests/growth.tests).
+- That the time and memory of `plan` and `rollout` grow no faster than Size says, with Int values (tests/growth.tests). Nothing checks the 60 bytes, and Text values with many ties can take far more.
 - That a program can be released with a type of its own and a cost function that has effects (test/importer.sh). With any type, indexes and sums that the compiler doesn't see to be safe are checked at run time.
 
 tests/model.tests compares whole plans, with that tie-break and that order, against a model that tries every placement on random hierarchies of up to six nodes. It shares nothing with the code or the claims, so it also checks that they say what's meant. On larger ones, `plan` is compared with `plan_with_costs`, and test/large.stet checks known answers on a million nodes. The times under Size were measured, and nothing checks them.
