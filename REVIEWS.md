@@ -26,3 +26,31 @@ The README or NOTES.md names each of these, and I saw each happen.
 5. **A value that nobody mentions may be cheaper.** Take a top pinned to 0, a group under it and a leaf that accepts 10, where a change costs the square of its distance. The plan costs 100, and costs 50 with 5 in `other_values`. SPEC.md says that no valid placement costs less.
 6. **A repeat is removed, although keeping it costs the same and disturbs less.** If a top and its leaf both declare x, the plan removes the leaf's. That fits the purpose of SPEC.md and the ticket's cases, but not the letter of the spec's tie-break, or of rule 4 in NOTES.md.
 7. **An empty group loses its default.** If a top declares x, with a leaf that accepts x and an empty group that declares z, z is removed. A device that joins the group later gets x.
+
+## 2027-01-07, a second look at the same code
+I found no wrong plan, unsafe rollout or panic. With long values, a list makes a rollout much slower and larger.
+
+### What I tried
+I looked where the review above didn't, through programs that import the package.
+- **Larger hierarchies.** 40,000 random ones of up to 200 nodes, many of them deep, against a solver written for this review. The costs, edits, alternatives and last tie-break all matched.
+- **The exact waves.** 278,000 rollouts of those plans matched a model of rules 12 and 16, and 92,000 of them needed the second order. Half began with some steps already made, in any order. In half of those, nodes had also been added, removed or moved. Every stop was safe, and there was no false clash.
+- **The package before the ticket.** With no list, it gave the same waves or the same refusal for all 40,000.
+- **Other values.** Decimals, Durations, ranged Ints, i128s, Chars, Bools, Frozen texts and a recursive variant all gave the same answers. A type with its own `equals` is refused by the compiler.
+- **Other sizes.** Long values, 400-byte names, Ints that differ only in their high bits, leaves that accept a million values, 5,000 tops, and costs that all tie. Only the long values did worse than the README says.
+- **Being an importer.** The README's examples print what it shows, `stet prove deps` passes, and a plan and its waves come back whole from JSON, inside a record of the caller's. I didn't try a build for JavaScript.
+
+### Bugs
+1. **With long values, a list of one name makes `rollout` up to 30 times slower, and takes gigabytes** (minor: the waves are right).
+   - **Input:** a top that declares one Text of 20,000 bytes, such as a bundle of certificates. Under it are 100,000 groups that declare nothing, ten to a parent. The last 1,000 each have a leaf that accepts and declares the same Text. The list names one leaf.
+   - **Right answer:** about the time and memory that it takes with no list, since there are the same 1,000 steps. The ticket says that the list "shouldn't make a rollout much slower".
+   - **What it did:** `rollout` took 0.03 s with no list and 0.8 to 1.3 s with it, and the program's peak went from 2.0 GB to 5.9 GB. With 1,000,000 groups and 2,000 bytes, it went from 0.2 s to 1.4 s, and from 2.4 GB to 6.4 GB. With 100,000 leaves that inherit the 20,000 bytes, in place of the groups, it went from 0.4 s to 1.5 s, and from 4.0 GB to 7.8 GB. With values of 10 bytes, it's less than twice as slow.
+2. **The memory bug in the review above doesn't need ties** (minor: the plan is right).
+   - **Input:** the same 100,000 groups, with no list. There's only one value, so every choice is forced.
+   - **Right answer:** about 90 MB. It takes 50 MB with a value of 10 bytes, the input has 40 MB of values, and Size gives a group "about 60 bytes for each value". The README only warns of "Text values with many ties".
+   - **What it did:** the program peaked at 2.0 GB, which is 20,000 bytes for each group.
+
+### For the owner to decide
+These follow from what the README says, and I saw each happen.
+1. **One device's own value can become everyone's default, with nothing saved.** A top declares nothing, and its leaves a, b and c each accept and declare a key of their own. The plan removes a's key from a and adds it to the top. There are still three declarations, one has been disturbed, and a device that joins later gets a's key. That's because "a top always declares a value". For the same reason, an empty second top is given a value from the other tree.
+2. **Backing out can leave a device that joined meanwhile with no value.** A top declares nothing, and its leaves a and b accept and declare x. Wave 1 adds x to the top. Then a leaf n joins, and inherits x, and the rollout is resumed and finished. Undoing the waves as the README says takes n's value away, and no step lists n. The README says to call `rollout` again when the hierarchy changes, but there's no such check for backing out.
+3. **A program under `must not panic` can't be released with the package.** With that line, the README's first example is rejected at `plan` and at `rollout`, although the README says that they're proved not to panic for Text. A caller's own `claim never panics` around `plan` is accepted.
