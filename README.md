@@ -67,7 +67,6 @@ Send a wave's steps together, in any order, and start the next wave once they ha
 - **Each step is in the earliest wave** that leaves every leaf with its present source or its final one, unless you leave some nodes until last. A source is the nearest declaration at or above the leaf. A `limit` then cuts each larger wave, in order, into full waves and a last one with the rest. With nothing to do, there are no waves.
 - **To resume,** call `rollout` again with the same plan and the nodes as they are now. You get only what's left. Nodes that have gone are ignored, and the plan declares nothing on a new one.
 - **The plan may no longer be the cheapest** for a hierarchy that has changed. The rollout is still safe, and planning again may find something better.
-- **To back out, undo the waves, last first,** by setting each step's node back to its `from`. Finish undoing one wave before you start on the one before it. That passes only through states that the rollout could have stopped in. Keep the waves that you sent, since a resumed rollout doesn't list them.
 
 A malformed hierarchy fails with the same `Problem` as in planning: a repeated name, a missing parent, a cycle, or a leaf that accepts nothing or is pinned to what it doesn't accept. Any other failure is a `Refusal`.
 
@@ -78,6 +77,56 @@ A malformed hierarchy fails with the same `Problem` as in planning: a repeated n
 | `changes_pin(node)` | A step would change or remove the node's pinned declaration. |
 | `ends_without_value(leaf)` | The leaf would end with no value. |
 | `ends_unaccepted(leaf)` | The leaf would end with a value that it doesn't accept. |
+
+### Backing out
+To back out, roll out from the nodes as they are now to the declarations that the plan started from. That's the plan with `add` and `remove` swapped. You get the usual waves and refusals, however far the rollout had got, and whatever has changed since.
+
+```stet
+import local/overrides { Node, Plan, group, leaf }
+
+fn print_way_back(nodes: [Node<Text>], plan: Plan<Text>) {
+  // A rollout doesn't look at the cost or the choices.
+  back = Plan<Text> { cost: 0, keep: plan.keep, remove: plan.add, add: plan.remove }
+  waves = overrides.rollout(nodes, back) catch reason {
+    return Console.print("refused: {reason}")
+  }
+
+  for n, wave in waves {
+    for step in wave {
+      Console.print("wave {n + 1}: {step.node} declares {step.to else "nothing"}")
+    }
+  }
+}
+
+fn main() {
+  plan = overrides.plan<Text>([
+    group("t"),
+    leaf("a", "t", ["x"], :declared("x")),
+    leaf("b", "t", ["x"], :declared("x")),
+  ])
+
+  // The plan has been rolled out in full.
+  var nodes: List<Node<Text>> = [
+    group("t", existing: :declared("x")),
+    leaf("a", "t", ["x"]),
+    leaf("b", "t", ["x"]),
+  ]
+
+  print_way_back(nodes, plan)
+
+  // If a device has joined since, it relies on the new default.
+  nodes.push(leaf("n", "t", ["x"]))
+  print_way_back(nodes, plan)
+}
+```
+```text
+wave 1: a declares x
+wave 1: b declares x
+wave 2: t declares nothing
+refused: "n" would end with no value
+```
+- **It can't take a leaf back to no value or a wrong one,** even if that's how the leaf started. Like any rollout, it's refused if a leaf would end without a value that it accepts.
+- **Undoing the waves is only safe while the hierarchy is otherwise unchanged,** and nothing checks that. Above, it would take `n`'s value away with no warning. If nothing else has changed, it passes only through states that the rollout could have stopped in, and it does restore a leaf that started badly. Set each step's node back to its `from`, last wave first, and finish one wave before you start on the next. Keep the waves that you sent, since a resumed rollout doesn't list them.
 
 ### Leaving nodes until last
 One device that's switched off stalls every wave after its own. So name the nodes that are hard to reach, and get on with the rest. With the nodes and the plan of the first example:
@@ -174,6 +223,7 @@ The statements are in promises.stet, refusals.stet and rollout_promises.stet, in
 - The wording of each `Problem` and `Refusal`.
 - That the cost function is called once for each ordered pair of different values.
 - That the time and memory of `plan` and `rollout` grow no faster than Size says, with Int values (tests/growth.tests). Nothing checks the 60 bytes, and Text values with many ties can take far more.
+- That the examples in this README print what it shows (test/readme.sh), and that swapping `add` and `remove` leads back to where a plan started. The way back is a rollout, so all that's proved of those holds for it.
 - That a program can be released with a type of its own and a cost function that has effects (test/importer.sh). With any type, indexes and sums that the compiler doesn't see to be safe are checked at run time.
 
 tests/model.tests compares whole plans, with that tie-break and that order, against a model that tries every placement on random hierarchies of up to six nodes. It shares nothing with the code or the claims, so it also checks that they say what's meant. On larger ones, `plan` is compared with `plan_with_costs`, and test/large.stet checks known answers on a million nodes. The times under Size were measured, and nothing checks them.

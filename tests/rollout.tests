@@ -1,5 +1,5 @@
 import overrides {
-  Existing, Node, Problem, Refusal, Step, group, leaf, plan, plan_with_costs, rollout,
+  Existing, Node, Plan, Problem, Refusal, Step, group, leaf, plan, plan_with_costs, rollout,
 }
 
 fn shown(value: Text?) -> Text { value else "-" }
@@ -179,6 +179,42 @@ test "a malformed hierarchy is refused as it is in planning" {
   nodes = fleet_with([("c", :declared("z"))]) + [extra]
   expect plan(nodes) fails (problem)
   expect resumed(nodes) fails Problem(problem)
+}
+
+// The README's checked way back, from the nodes as they are `now`.
+fn backing_out(start: [Node<Text>], now: [Node<Text>]) -> List<Text> {
+  found = plan(start)
+  written(rollout(now, Plan { cost: 0, keep: found.keep, remove: found.add, add: found.remove }))
+}
+
+fn two_copies() -> List<Node<Text>> { [group("t"), device("a", "t", "x"), device("b", "t", "x")] }
+
+fn one_default() -> List<Node<Text>> {
+  [group("t", existing: :declared("x")), leaf("a", "t", ["x"]), leaf("b", "t", ["x"])]
+}
+
+test "the way back undoes as much as has landed" {
+  expect backing_out(two_copies(), one_default()) == ["a ->x, b ->x", "t x>-"]
+
+  var partway = two_copies()
+  partway[0].existing = :declared("x")
+  expect backing_out(two_copies(), partway) == ["t x>-"]
+}
+
+test "the way back is refused if a leaf that has joined would lose its value" {
+  expect backing_out(
+    two_copies(),
+    one_default() + [leaf<Text>("n", "t", ["x"])],
+  ) fails Refusal.ends_without_value("n")
+}
+
+test "the way back is refused for a leaf that started with no value or a wrong one" {
+  var start = one_default()
+  start[0].existing = :nothing
+  expect backing_out(start, one_default()) fails Refusal.ends_without_value("a")
+
+  start[0].existing = :declared("y")
+  expect backing_out(start, one_default()) fails Refusal.ends_unaccepted("a")
 }
 
 fn leaving(nodes: [Node<Text>], names: [Text], limit: Int? = none) -> List<Text> {

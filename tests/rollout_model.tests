@@ -237,6 +237,31 @@ test "a rollout has the earliest safe waves, or is refused for the first reason"
   }
 }
 
+// The README's way back. The model takes each node's end from the choices.
+fn World.reversed(self) -> World {
+  Plan { keep, remove, add, .. } = @found
+  choices = (keep + remove).map(it => {
+    Choice<Int> { node: it.node, value: it.value, is_declared: true, alternatives: [] }
+  })
+
+  World { nodes: @nodes, found: Plan { cost: 0, keep, remove: add, add: remove, choices } }
+}
+
+test "the way back safely reaches the plan's start, or is refused, whatever has changed" (
+  seed: u64,
+) {
+  var rng = random.new(seed)
+  for _ in 0..20 {
+    var world = random_world(edit rng)
+    for at in world.positions().filter(_ => rng.below(3) > 0) {
+      if world.now(at) != world.end(at) { world.nodes[at].existing = declaring(world.end(at)) }
+    }
+
+    world.drift(edit rng)
+    compare_with_model(world.reversed(), none)
+  }
+}
+
 test "a hierarchy with several faults is refused for the same one as in planning" (seed: u64) {
   var rng = random.new(seed), world = random_world(edit rng)
   for _ in 0..3 {
