@@ -52,6 +52,16 @@ fn chain_of_copies_with_leaves(depth: Size) -> List<Node<Int>> {
   nodes
 }
 
+// A million copies under a group g, and a second tree, whose default can't change before "off"
+// does.
+fn copies_beside_a_clash() -> List<Node<Int>> {
+  var nodes: List<Node<Int>> = [group("t", existing: :declared(7)), group("g", "t", :declared(7))]
+  for n in 0..1_000_000 { nodes.push(leaf("leaf{n}", "g", [7], :declared(7))) }
+  nodes.extend([group("u", existing: :declared(7)), leaf("off", "u", [7])])
+  for name in ["c", "d", "e"] { nodes.push(leaf(name, "u", [8], :declared(8))) }
+  nodes
+}
+
 // `last` is the node of the very last step.
 fn roll_out(title: Str, nodes: [Node<Int>], wave_sizes: [Int], last: Str, listed: [Text] = []) {
   found = overrides.plan(nodes)
@@ -114,4 +124,6 @@ fn main() {
   var blocked = chain_of_copies_with_leaves(500_000)
   blocked[1].existing = :declared(8)
   roll_out("a listed chain that clashes", blocked, List.filled(499_999, 1), "500000", ["2"])
+
+  roll_out("a distant clash", copies_beside_a_clash(), [1_000_000, 1, 1, 3, 1], "g", ["g", "off"])
 }

@@ -332,3 +332,39 @@ test "a copy needn't wait for a listed exception below it, which inherits the sa
   expect from_the_start(nodes) == ["a ->y [a x>y]", "g x>-"]
   expect leaving(nodes, ["a"]) == ["g x>-", "a ->y [a x>y]"]
 }
+
+// The copies on g, a and b can go in any order.
+fn harmless_copies(parent: Text?, existing: Existing<Text>) -> List<Node<Text>> {
+  [
+    group("t", parent, existing),
+    group("g", "t", :declared("x")),
+    device("a", "g", "x"),
+    device("b", "g", "x"),
+  ]
+}
+
+// The leaf off has to take over x before the default changes to y, so listing it is a clash.
+fn changing_default(parent: Text?) -> List<Node<Text>> {
+  [group<Text>("u", parent, :declared("x")), leaf("off", "u", ["x"])]
+    + ["c", "d", "e"].map(name => device(name, "u", "y"))
+}
+
+test "a clash in one branch doesn't bring a listed step forward in another" {
+  nodes = each(
+    harmless_copies(none, :declared("x")) + changing_default(none),
+    harmless_copies(none, :declared("x")) + changing_default("t"),
+    changing_default(none) + harmless_copies("u", :pinned("x")),
+  )
+
+  expect leaving(nodes, ["g", "off"])
+    == ["a x>-, b x>-", "off ->x", "u x>y", "c y>-, d y>-, e y>-", "g x>-"]
+  expect leaving(nodes, ["g", "off"], 2)
+    == ["a x>-, b x>-", "off ->x", "u x>y", "c y>-, d y>-", "e y>-", "g x>-"]
+}
+
+test "within a branch that has a clash, a copy waits for a listed copy above it" {
+  nodes = changing_default(none)
+    + [group<Text>("g", "u", :declared("y")), device("a", "g", "y"), device("b", "g", "y")]
+  expect leaving(nodes, ["g", "off"])
+    == ["off ->x, g y>-", "u x>y", "c y>-, d y>-, e y>-, a y>-, b y>-"]
+}
