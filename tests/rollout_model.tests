@@ -320,33 +320,76 @@ fn World.is_harmless(self, waves: [Int]) -> Bool {
   })
 }
 
-// The order for a list that clashes with the rules. A step waits for another if it's never safe
-// without it.
-fn World.with_followers(self, listed: Int) -> List<Int> {
+// The node's ancestors, up to the first with a declaration that stays as it is.
+fn World.in_reach_above(self, at: Int) -> Int {
+  parent = @nodes.find_where(node => node.name == @nodes[at].parent) else return 0
+  is_kept = @now(parent) is not none and @now(parent) == @end(parent)
+  (1 << parent) | if is_kept { 0 } else { @in_reach_above(parent) }
+}
+
+// Joins each step to those above it that it's linked to, and so to their branches.
+fn World.branches(self) -> List<Int> {
+  var branches = List<Int>()
+  for at in @positions().filter(at => holds(@steps(), at)) {
+    var joined = (1 << at) | (@in_reach_above(at) & @steps())
+    for branch in branches {
+      if (branch & joined) != 0 { joined |= branch }
+    }
+
+    branches.retain(branch => (branch & joined) == 0)
+    branches.push(joined)
+  }
+
+  branches
+}
+
+// The order for a list, if `clashing` has the steps of the branches with a clash. There, a step
+// waits for another if it's never safe without it.
+fn World.with_followers(self, listed: Int, clashing: Int) -> List<Int> {
   steps = @steps()
   safe = subsets(steps).filter(landed => @is_safe(landed))
   var late = steps & listed, last = steps & listed
-  for at in @positions().filter(at => holds(steps, at)) {
+  for at in @positions().filter(at => holds(clashing, at)) {
     var awaited = steps & listed & ~(1 << at)
     for landed in safe.filter(landed => holds(landed, at)) { awaited &= landed }
     if awaited != 0 { late |= 1 << at }
     last &= ~awaited
   }
 
-  @usual_waves().map(wave => wave & ~late) + @earliest_waves(steps & ~late, steps & ~last) + [last]
+  // The other branches have no say in the middle waves, so they count as finished.
+  middle = @earliest_waves(steps & ~(late & clashing), steps & ~(last & clashing))
+  @usual_waves().map(wave => wave & ~late) + middle + [last]
 }
 
 // Safety may then rest on a value that a group has only in passing, which NOTES.md says isn't
 // counted on. That takes a node that adds what it inherits, and a group that changes twice.
-fn World.may_rest_on_passing_value(self, waves: [Int]) -> Bool {
+fn World.may_rest_on_passing_value(self, branch: Int, waves: [Int]) -> Bool {
   all_stops = stops(waves)
-  @positions().any(at => @now(at) is none and @end(at) is not none and @end(at) == @value(0, at))
-    and @positions().any(at => all_stops.any(early => {
+  steps = @positions().filter(at => holds(branch, at))
+  steps.any(at => @now(at) is none and @end(at) == @value(0, at))
+    and steps.any(at => all_stops.any(early => {
       @value(early, at) != @value(0, at)
         and all_stops.any(
           late => (early & late) == early and @value(late, at) != @value(@steps(), at)
         )
     }))
+}
+
+// The steps of the branches with a clash. There's more than one answer only if a branch may rest on
+// a passing value.
+fn World.possible_clashes(self, listed: Int) -> List<Int> {
+  var answers: List<Int> = [0]
+  for branch in @branches() {
+    moved = @with_listed_last(listed & branch)
+    with_branch = answers.map(clashing => clashing | branch)
+    if not @is_harmless(moved) {
+      answers = with_branch
+    } else if @may_rest_on_passing_value(branch, moved) {
+      answers += with_branch
+    }
+  }
+
+  answers
 }
 
 fn compare_list_with_model(world: World, listed: Int, limit: Int?) {
@@ -365,13 +408,8 @@ fn compare_order(world: World, listed: Int, limit: Int?, found: [List<Step<Int>>
   expect found.flat_map(wave => wave).sorted_by(step => step.node[..])
     == usual.flat_map(wave => wave).sorted_by(step => step.node[..])
 
-  moved = world.with_listed_last(listed)
-  is_harmless = world.is_harmless(moved)
-  if is_harmless and found == world.expected(moved, limit) { return }
-
-  followed = world.with_followers(listed)
-  expect not is_harmless or world.may_rest_on_passing_value(moved)
-  expect world.is_harmless(followed) and found == world.expected(followed, limit)
+  orders = world.possible_clashes(listed).map(clashing => world.with_followers(listed, clashing))
+  expect orders.any(order => found == world.expected(order, limit) and world.is_harmless(order))
 }
 
 test "listed steps go last if that's harmless, or else those that wait for them follow" (
@@ -383,6 +421,37 @@ test "listed steps go last if that's harmless, or else those that wait for them 
       compare_list_with_model(world, 1 << rng.below(world.nodes.size), none)
       compare_list_with_model(world, rng.below(1 << world.nodes.size), 1 + rng.below(3))
     }
+  }
+}
+
+// Two or three short chains of edits. Each is a tree of its own, or is under an earlier node. That
+// may be a step or a declaration that stays, so the chains may or may not be separate branches.
+fn branching_world(edit rng: random.Rng) -> World {
+  var world = World { nodes: [], found: Plan { cost: 0 } }
+  while world.nodes.size < 6 {
+    var parent: Text? = none
+    if world.nodes.size > 0 and rng.below(3) > 0 { parent = "{rng.below(world.nodes.size)}" }
+
+    for depth in 0..2 + rng.below(2) {
+      name = "{world.nodes.size}"
+      from: Int? = if rng.below(4) > 0 { rng.below(2) } else { none }
+      to: Int? = if parent is none or rng.below(4) == 0 { rng.below(2) } else { none }
+      world.push_edit(name, parent, from, to)
+      if depth > 0 { world.nodes[world.nodes.size - 1].accepts = some([0, 1]) }
+      parent = name
+    }
+  }
+
+  rng.shuffle(edit world.nodes)
+  world
+}
+
+test "only a branch's own clash keeps its listed steps from going last" (seed: u64) {
+  var rng = random.new(seed)
+  for _ in 0..10 {
+    world = branching_world(edit rng)
+    limit: Int? = if rng.below(2) == 0 { 1 + rng.below(3) } else { none }
+    compare_list_with_model(world, rng.below(1 << world.nodes.size), limit)
   }
 }
 
@@ -411,7 +480,7 @@ test "a value that a group has only in passing isn't counted on" {
 
   listed = 0b10010
   moved = world.with_listed_last(listed)
-  expect world.is_harmless(moved) and world.may_rest_on_passing_value(moved)
+  expect world.is_harmless(moved) and world.may_rest_on_passing_value(world.steps(), moved)
   expect rollout(world.nodes, world.found, until_last: ["b", "e"])
-    == world.expected(world.with_followers(listed), none)
+    == world.expected(world.with_followers(listed, world.steps()), none)
 }
