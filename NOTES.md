@@ -1,7 +1,7 @@
 # Notes
 
 ## Open questions about the spec
-- **What should happen when a listed step can't safely go last?** The ticket moves it to the end and leaves the other steps where they were, but some of those may depend on it. If a listed group is to take over the default x before the top changes to y, its leaves would have y in between, against rule 9. If the top is listed, and a leaf's copy goes before the top changes, the wrong step would list that leaf, against rule 11. Those rules outrank the ticket, so on such inputs the steps that depend on a listed one follow it (rule 16). The alternatives are to refuse, which rule 13 forbids, or to leave the listed step in its old wave, where it would stall steps that don't need it.
+None.
 
 ## Rules that must always hold
 1. Once the plan is applied, every leaf has a value that it accepts.
@@ -19,7 +19,8 @@
 13. A rollout is refused just for a limit below 1, a malformed hierarchy, a declaration (or a lack of one) that the plan neither started from nor ends with, a step on a pin, or a leaf that would end without a value that it accepts. The reason is true of the node that it names, which may be one that's left until last.
 14. A rollout's time grows in step with the number of nodes, at any depth, and with the list of those to leave until last.
 15. That list changes only when steps are made. No step is lost, added or altered, and each lists the same leaves. An empty list changes nothing.
-16. The listed nodes' steps go together in a last wave of their own, and the other steps stay where they were, unless that would break rule 9 or 11. Then the steps that wait for no listed one stay where they were. The listed steps that others wait for come next, and then those others, each as early as the sources of rule 12 allow. The remaining listed steps go together at the end.
+16. The listed nodes' steps go together in a last wave of their own, and the other steps stay where they were, except in a branch (as README.md defines it) where that would break rule 9 or 11. That's a clash. In such a branch, the steps that wait for no listed one stay where they were. After all the usual waves come the listed steps that others wait for, and those others, each as early as the sources of rule 12 allow. The remaining listed steps join the last wave.
+17. In a branch with no clash, the listed steps go last, and the others land before any listed step is sent.
 
 ## Other rules
 - A declaration whose value changes counts as one disturbed, as does one that's removed. An addition disturbs nothing.
@@ -29,5 +30,5 @@
 - No cost forbids a change. If the largest Int stands for "never", a hierarchy that needs just that one change still gets a plan, with that cost.
 - If a rollout could be refused for several reasons, the limit comes first, then a malformed hierarchy, then the first node with an unexpected declaration or a pin in the way, and then the first leaf that would end badly. A pin that's also unexpected is reported as unexpected.
 - To keep to rule 14, the test for a clash in rule 16 only knows until when each group has its present value, and from when it has its final one. If a leaf would only be safe thanks to a value that a group has in between, that counts as a clash. It takes a group whose value changes twice, and a step that adds what its node already inherits.
-- One clash anywhere puts the whole rollout in the second order of rule 16, where a copy waits for a listed copy above it even though they have the same value.
+- In a branch with a clash, a copy waits for a listed copy above it even though they have the same value.
 - A hierarchy that mentions no value at all gets no plan, but that's no reason to refuse its rollout.

@@ -144,12 +144,13 @@ wave 3: b
 - **The listed nodes' steps go together in a wave of their own at the end,** in the order of the nodes. The other steps stay where they were, and a wave that's left empty is dropped. A `limit` then cuts the waves as usual, the last one too.
 - **Only the timing changes.** You get the same steps, with the same leaves, or the same refusal. Pass the list again when you resume.
 - **A name stands for that node alone,** and not for those under it. Repeats are ignored, as are names that have no step or aren't in the hierarchy.
-- **Safety comes first, so a listed step isn't always last.** If you list `all` above, `a` can't give up its copy first, or it would have no value. When the order above would give a leaf a wrong value, or change its value at a step that doesn't list it, you get this order instead:
-  1. The steps that wait for no listed one, in their usual waves.
-  2. The listed steps that others wait for, and those others, each as early as keeps every leaf on its present or final source.
-  3. The remaining listed steps, together.
+- **Safety comes first, so a listed step isn't always last.** If you list `all` above, `a` can't give up its copy first, or it would have no value. It's a *clash* when putting the listed steps last would give a leaf a wrong value, or change its value at a step that doesn't list it.
+- **A clash only affects its own branch.** Two steps are linked if one's node is above the other's, and no node between them has a declaration that stays as it is. A *branch* is a step with all those that are linked to it, directly or through others. The full order is:
+  1. The usual waves, without the listed steps. In a branch with a clash, the steps that wait for a listed one are left out too.
+  2. For all the branches with a clash together, the listed steps that others wait for, and those others, each as early as keeps every leaf on its present or final source.
+  3. All the remaining listed steps, together.
 
-  So an unreachable node can still stall the steps in the second group. NOTES.md has one rare case that gets this order although the first would be safe.
+  So an unreachable node in the second group can still stall the rest of that group, and the last wave. NOTES.md has one rare case that counts as a clash although it would be safe.
 
 ## Size
 In planning, the number of different values, k, matters as much as the number of nodes. Depth doesn't matter at all.
@@ -217,7 +218,7 @@ The statements are in promises.stet, refusals.stet and rollout_promises.stet, in
 - The last tie-break, which picks the value that's mentioned first when cost, removals and additions all tie.
 - That `keep`, `remove` and `add` are in the order of the nodes.
 - That, with no list or an empty one, each step of a rollout is in the earliest wave that keeps every leaf on its present or final source, and that a limit cuts those waves into full ones and a rest.
-- Which waves a list gives: that its steps go last when that's safe, that the others stay where they were, and the order that's used otherwise.
+- Which waves a list gives: that its steps go last in a branch with no clash, that the others there stay where they were, and the order that's used in a branch with one.
 - That steps and their leaves are in the order of the nodes, with no leaf twice in a step.
 - Which reason a rollout gives if several hold, and that for a malformed hierarchy it's the same as in planning.
 - The wording of each `Problem` and `Refusal`.

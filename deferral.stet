@@ -5,9 +5,10 @@ part of waves
 // The value that a node has, whether it's declared or inherited, now and at the end.
 pub data Values<V> { now: V?, at_end: V? }
 
-// Like `earliest`, but the listed steps go together after the others. If that would harm a leaf,
-// each step that has to wait for a listed one follows it. The listed steps that nothing waits for
-// still go at the very end, where they can't stall those. Some waves may be left empty.
+// Like `earliest`, but the listed steps go together after the others. In a branch where that would
+// harm a leaf, each step that has to wait for a listed one follows it. The listed steps that
+// nothing waits for still go at the very end, where they can't stall those. Some waves may be left
+// empty.
 pub fn put_off<V: Equal>(tree: Tree, values: [Values<V>], is_listed: [Bool]) -> List<Size?> {
   require values.size == tree.nodes.size, is_listed.size == tree.nodes.size
   claim never panics
@@ -16,15 +17,35 @@ pub fn put_off<V: Equal>(tree: Tree, values: [Values<V>], is_listed: [Bool]) -> 
   usual = earliest(tree)
   count = count_waves(usual)
   moved = List<Size?>.filled_by(tree.nodes.size, id => {
-    if is_listed[id] and usual[id] is not none { count } else { usual[id] }
+    if is_listed[id] and usual[id] is not none { 2 * count } else { usual[id] }
   })
 
   needs = usual_needs(tree)
-  if is_harmless(tree, needs, values, moved) { return moved }
+  branches = find_branches(tree)
+  clashes = find_clashes(tree, needs, values, moved, branches)
+  if not clashes.has(true) { return moved }
 
   followed = with_followers(tree, needs, is_listed, count)
   proof if are_values(tree, values) { safe_waves_keep_values(tree, values, followed) }
-  followed
+  List<Size?>.filled_by(tree.nodes.size, id => {
+    if branches[id] is some(branch) and clashes[branch] { followed[id] } else { moved[id] }
+  })
+}
+
+// Names each node's branch by its top: the highest step at or above the node with no declaration
+// that's kept in between. No leaf's value depends on the steps of two branches.
+fn find_branches(tree: Tree) -> List<NodeId?> {
+  var branches = List<NodeId?>()
+  for id, node in tree.nodes {
+    above = if node.parent is some(parent) { branches[parent] } else { none }
+    branches.push(match node.change {
+      :nothing => above
+      :keep => none
+      :add | :remove | :replace => above else id
+    })
+  }
+
+  branches
 }
 
 fn usual_needs(tree: Tree) -> List<Needs> {
@@ -53,18 +74,24 @@ fn with_followers(tree: Tree, needs: [Needs], is_listed: [Bool], count: Size) ->
 // wave from `settled` on. The defaults are for a value that never changes.
 type Course { steady: Int = Int.max_value(), settled: Int = 0 }
 
-// Says whether each leaf keeps its present value until the step that should change it lands, and
-// has its final one from then on. Unlike `earliest`, this lets a leaf pass through another source
-// that has the right value, so a copy may go before the copy above it. It says no if a leaf would
-// rely on a value that a node has between its `steady` and `settled` waves.
-fn is_harmless<V: Equal>(tree: Tree, needs: [Needs], values: [Values<V>], waves: [Size?]) -> Bool {
+// Marks the top of each branch that has a clash. In the others, each leaf keeps its present value
+// until the step that should change it lands, and has its final one from then on. Unlike
+// `earliest`, this lets a leaf pass through another source that has the right value, so a copy may
+// go before the copy above it. It's a clash if a leaf would rely on a value that a node has between
+// its `steady` and `settled` waves.
+fn find_clashes<V: Equal>(
+  tree: Tree,
+  needs: [Needs],
+  values: [Values<V>],
+  waves: [Size?],
+  branches: [NodeId?],
+) -> List<Bool> {
   require needs.size == values.size == waves.size == tree.nodes.size
   spec is_sound =
     are_values(tree, values) and marks_heirs(tree, needs) and has_each_step(tree, waves)
   claim never panics
-  claim if result and is_sound { keeps_values(tree, values, waves) }
 
-  var courses = List<Course>()
+  var courses = List<Course>(), clashes = List.filled(tree.nodes.size, false)
   for id, node in tree.nodes {
     invariant courses.size == id
       and if is_sound { are_courses(tree, needs, values, waves, courses) }
@@ -76,15 +103,16 @@ fn is_harmless<V: Equal>(tree: Tree, needs: [Needs], values: [Values<V>], waves:
     }
 
     Values { now, at_end } = values[id]
+    branch = branches[id] else panic("every step is in a branch")
     if node.change is :add and wave >= above.steady {
       // What the node inherits may change before the addition hides it.
-      if needs[id].has_heir { return false }
+      if needs[id].has_heir { clashes[branch] = true }
       is_repeat = node.parent is some(parent) and values[parent].at_end == at_end
       settled = if is_repeat { min(wave + 1, above.settled) } else { wave + 1 }
       courses.push(Course { steady: above.steady, settled })
     } else if node.change is :remove and wave < above.settled {
       // The removal may uncover a value that isn't yet the final one.
-      if needs[id].has_heir { return false }
+      if needs[id].has_heir { clashes[branch] = true }
       is_repeat = node.parent is some(parent) and values[parent].now == now
       steady = if is_repeat { max(wave, above.steady) } else { wave }
       courses.push(Course { steady, settled: above.settled })
@@ -95,7 +123,7 @@ fn is_harmless<V: Equal>(tree: Tree, needs: [Needs], values: [Values<V>], waves:
     }
   }
 
-  true
+  clashes
 }
 
 // Says for each step whether `earliest` makes another wait for it.

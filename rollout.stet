@@ -33,8 +33,8 @@ Refusal is Shown {
 // may land in any order, and the next wave starts once they all have. Wherever that stops, each
 // leaf has the value that it has now or its final one. No wave has more than `limit` steps.
 //
-// The steps of the nodes named in `until_last` go together in a wave of their own at the end. Where
-// that would harm a leaf, the steps that depend on them follow them.
+// The steps of the nodes named in `until_last` go together in a wave of their own at the end. In a
+// branch where that would harm a leaf, the steps that depend on them follow them.
 pub fn rollout<V: Key + Copy + Owned>(
   nodes: [Node<V>],
   plan: Plan<V>,
