@@ -1,0 +1,36 @@
+// Plans and rolls out large hierarchies whose values are as long as certificates.
+
+import overrides { Node, group, leaf }
+import tasks
+
+// The top declares the value. Under it are 100,000 groups, ten to a parent, and each of the last
+// 1,000 has a leaf with a copy.
+fn sparse_copies<V: Copy + Owned>(value: V) -> List<Node<V>> {
+  var nodes: List<Node<V>> = [group("0", existing: :declared(value))]
+  for n in 1..=100_000 { nodes.push(group("{n}", "{(n - 1) / 10}")) }
+  for n in 0..1000 {
+    nodes.push(leaf("leaf{n}", "{99_001 + n}", [value], :declared(value)))
+  }
+
+  nodes
+}
+
+// The plan alone takes 2 GB, and the rollout gets a tenth of that.
+fn leave_one_until_last() {
+  certificate = "x".repeat(20_000)
+  nodes = sparse_copies<Text>(certificate)
+  found = overrides.plan(nodes)
+  start = Clock.monotonic()
+  waves = tasks.isolated(tasks.Limits { memory: 200_000_000 }, () => {
+    overrides.rollout(nodes, found, until_last: ["leaf0"])
+  })
+
+  Console.print("rollout of long values with a list: {Clock.monotonic() - start}")
+  others = List.filled_by(999, n => "leaf{n + 1}")
+  if waves.map(wave => wave.map(step => step.node)) != [others, ["leaf0"]]
+      or waves.any(wave => wave.any(step => step.from != certificate or step.to is not none)) {
+    panic("rollout of long values: {waves.size} waves, with the wrong steps")
+  }
+}
+
+fn main() { leave_one_until_last() }
