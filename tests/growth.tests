@@ -125,3 +125,44 @@ test "a rollout takes a fixed amount for each node, at any depth" (reach: Scale,
     expect tasks.isolated(limits, () => rollout(nodes, found, 1, names).size) == steps
   }
 }
+
+// The same hierarchy with `length` bytes in each value. They only differ at the very end.
+fn with_long_values(nodes: [Node<Int>], length: Size) -> List<Node<Text>> {
+  nodes.map(node => Node<Text> {
+    name: node.name,
+    parent: node.parent,
+    accepts: node.accepts.map(accepted => accepted.map(value => "{value}".pad_start(length))),
+    existing: match node.existing {
+      :nothing => :nothing
+      :declared(value) => :declared("{value}".pad_start(length))
+      :pinned(value) => :pinned("{value}".pad_start(length))
+    },
+  })
+}
+
+// Few nodes declare anything, so there's no room for a copy of what each of the others inherits.
+test "a rollout only pays for the long values that are declared or change, with any list" (
+  shape: Shape,
+  seed: u64,
+) {
+  length = 20_000
+  var rng = random.new(seed)
+  var short = random_hierarchy(Shape { ..shape, values: :few, accepted: :few }, [1, 2, 300], seed)
+  for edit node in short {
+    if node.parent is not none and rng.below(30) > 0 { node.existing = :nothing }
+    if node.accepts is not none and rng.below(30) > 0 { node.accepts = some([0, 1]) }
+  }
+
+  nodes = with_long_values(short, length)
+  found = plan(nodes)
+  steps = rollout(nodes, found).flat_map(wave => wave)
+  values =
+    found.keep.size + found.remove.size + found.add.size + steps.sum(step => step.leaves.size)
+  limits = tasks.Limits { memory: 100_000 + 2000 * nodes.size + 5 * length * values }
+  for one_in in [1, 2, nodes.size] {
+    names = nodes.filter(_ => rng.below(one_in) == 0).map(node => node.name)
+    expect tasks.isolated(limits, () => rollout(nodes, found, 1, names).size) == steps.size
+  }
+
+  expect tasks.isolated(limits, () => rollout(nodes, found, 1).size) == steps.size
+}
