@@ -17,7 +17,7 @@ None.
 11. A rollout has one step for each node whose declaration isn't yet the plan's, and no others. A leaf is listed by the step that changes its value, and nowhere else.
 12. With no nodes to leave until last, each step is in the earliest wave that leaves every leaf with its present source or its final one, whichever of that wave's steps have landed. With or without them, a limit only cuts the waves up, in order, and no wave is empty.
 13. A rollout is refused just for a limit below 1, a malformed hierarchy, a declaration (or a lack of one) that the plan neither started from nor ends with, a step on a pin, or a leaf that would end without a value that it accepts. The reason is true of the node that it names, which may be one that's left until last.
-14. A rollout's time grows in step with the number of nodes, at any depth, and with the list of those to leave until last.
+14. A rollout's time grows in step with the number of nodes, at any depth, and with the list of those to leave until last. The list adds little time and memory, however long the values are.
 15. That list changes only when steps are made. No step is lost, added or altered, and each lists the same leaves. An empty list changes nothing.
 16. The listed nodes' steps go together in a last wave of their own, and the other steps stay where they were, except in a branch (as README.md defines it) where that would break rule 9 or 11. That's a clash. In such a branch, the steps that wait for no listed one stay where they were. After all the usual waves come the listed steps that others wait for, and those others, each as early as the sources of rule 12 allow. The remaining listed steps join the last wave.
 17. In a branch with no clash, the listed steps go last, and the others land before any listed step is sent.

@@ -156,7 +156,7 @@ wave 3: b
 In planning, the number of different values, k, matters as much as the number of nodes. Depth doesn't matter at all.
 - **`plan`** takes k steps for each node. Each group needs about 60 bytes for each value.
 - **`plan_with_costs`** takes k² steps for each group, and for a leaf k for each value that it accepts. Its table of costs needs another 8k² bytes. So use `plan` if every change costs the same.
-- **`rollout`** takes a few steps for each node, each value that a leaf lists, each declaration in the plan and each name in `until_last`, whatever k is. A million nodes take about 0.6 s, in a flat fleet or in a chain, and under a second with half or all of them listed.
+- **`rollout`** takes a few steps for each node, each value that a leaf lists, each declaration in the plan and each name in `until_last`, whatever k is. A million nodes take about 0.6 s, in a flat fleet or in a chain, and under a second with half or all of them listed. A list adds little time and memory, however long the values are.
 
 These times are on one core. The costs were the distances between numbers, and costs with many ties can take three times as long.
 

@@ -3,7 +3,7 @@
 part of waves
 
 // The value that a node has, whether it's declared or inherited, now and at the end.
-pub data Values<V> { now: V?, at_end: V? }
+pub data Values<V> { now: read V?, at_end: read V? }
 
 // Like `earliest`, but the listed steps go together after the others. In a branch where that would
 // harm a leaf, each step that has to wait for a listed one follows it. The listed steps that

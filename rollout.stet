@@ -159,8 +159,9 @@ fn change_to<V: Equal>(node: Node<V>, target: V?) -> waves.Change {
   if wanted == existing { :keep } else { :replace }
 }
 
-// Each node's value now and at the end, by its number.
-fn values_from<V: Equal + Copy + Owned>(
+// Each node's value now and at the end, by its number. V isn't Copy here, since a long value may be
+// inherited by any number of nodes.
+fn values_from<V: Equal>(
   nodes: [Node<V>],
   targets: [V?],
   outline: hierarchy.Outline,
@@ -200,7 +201,7 @@ fn leaf_changes<V: Key + Copy + Owned>(
     to = targets[order[last]] else panic("a source declares a value")
     if not accepted.has(to) { fail :ends_unaccepted(node.name) }
 
-    from: V? = if now is some(id) { nodes[order[id]].existing.value() } else { none }
+    from: read V? = if now is some(id) { nodes[order[id]].existing.value() } else { none }
     if from == some(to) { continue }
     nearer = max(now else last, last)
     changes[order[nearer]].push(LeafChange { leaf: node.name, from, to })
