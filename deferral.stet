@@ -26,15 +26,24 @@ pub fn put_off<V: Equal>(tree: Tree, values: [Values<V>], is_listed: [Bool]) -> 
   if not clashes.has(true) { return moved }
 
   followed = with_followers(tree, needs, is_listed, count)
-  proof if are_values(tree, values) { safe_waves_keep_values(tree, values, followed) }
-  List<Size?>.filled_by(tree.nodes.size, id => {
+  mixed = List<Size?>.filled_by(tree.nodes.size, id => {
     if branches[id] is some(branch) and clashes[branch] { followed[id] } else { moved[id] }
   })
+
+  proof if are_values(tree, values) {
+    safe_waves_keep_values(tree, values, followed)
+    mixing_keeps_values(tree, values, branches, clashes, moved, followed, mixed)
+  }
+
+  mixed
 }
 
 // Names each node's branch by its top: the highest step at or above the node with no declaration
 // that's kept in between. No leaf's value depends on the steps of two branches.
 fn find_branches(tree: Tree) -> List<NodeId?> {
+  claim never panics
+  claim result.size == tree.nodes.size and are_branches(tree, result)
+
   var branches = List<NodeId?>()
   for id, node in tree.nodes {
     above = if node.parent is some(parent) { branches[parent] } else { none }
@@ -86,15 +95,23 @@ fn find_clashes<V: Equal>(
   waves: [Size?],
   branches: [NodeId?],
 ) -> List<Bool> {
-  require needs.size == values.size == waves.size == tree.nodes.size
-  spec is_sound =
-    are_values(tree, values) and marks_heirs(tree, needs) and has_each_step(tree, waves)
-  claim never panics
+  require needs.size == values.size == waves.size == branches.size == tree.nodes.size
+  spec is_sound = are_values(tree, values)
+    and marks_heirs(tree, needs)
+    and has_each_step(tree, waves)
+    and are_branches(tree, branches)
+  claim result.size == tree.nodes.size
+  claim if is_sound {
+    keeps_values_elsewhere(tree, values, waves, branches, result)
+  }
 
   var courses = List<Course>(), clashes = List.filled(tree.nodes.size, false)
   for id, node in tree.nodes {
     invariant courses.size == id
-      and if is_sound { are_courses(tree, needs, values, waves, courses) }
+      and clashes.size == tree.nodes.size
+      and if is_sound {
+        are_courses(tree, needs, values, waves, branches, clashes, courses)
+      }
 
     above = if node.parent is some(parent) { courses[parent] } else { Course {} }
     wave = waves[id] else {

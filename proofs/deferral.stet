@@ -100,12 +100,56 @@ spec fn marks_heirs(tree: Tree, needs: [Needs]) -> Bool {
   }
 }
 
-// The first `courses.size` nodes keep to their courses, and those with heirs follow their switches.
+// Each of the first `branches.size` nodes is in its parent's branch, unless it ends or starts one.
+spec fn are_branches(tree: Tree, branches: [NodeId?]) -> Bool {
+  branches.size <= tree.nodes.size and every id, branch in branches {
+    node = tree.nodes[id]
+    above = if node.parent is some(parent) { branches[parent] } else { none }
+    (if branch is some(top) { top <= id })
+      and if node.change is :keep {
+        branch is none
+      } else if node.change.is_step and above is none {
+        branch == id
+      } else {
+        branch == above
+      }
+  }
+}
+
+spec fn is_in_clash(branches: [NodeId?], clashes: [Bool], id: Int) -> Bool {
+  branches.get(id) is some(some(branch)) and clashes.get(branch) == true
+}
+
+// Like `keeps_values`, but only for the leaves outside the branches with a clash.
+spec fn keeps_values_elsewhere<V: Equal>(
+  tree: Tree,
+  values: [Values<V>],
+  waves: [Size?],
+  branches: [NodeId?],
+  clashes: [Bool],
+) -> Bool {
+  every current: Int {
+    every landed: List<Bool> {
+      every id, node in tree.nodes {
+        if is_stop(waves, current, landed)
+            and node.is_leaf
+            and not is_in_clash(branches, clashes, id) {
+          follows_switch(tree, values, landed, id)
+        }
+      }
+    }
+  }
+}
+
+// The first `courses.size` nodes keep to their courses, and those with heirs follow their switches,
+// unless their branch has a clash.
 spec fn are_courses<V: Equal>(
   tree: Tree,
   needs: [Needs],
   values: [Values<V>],
   waves: [Size?],
+  branches: [NodeId?],
+  clashes: [Bool],
   courses: [Course],
 ) -> Bool {
   courses.size <= needs.size == values.size and every current: Int {
@@ -117,9 +161,89 @@ spec fn are_courses<V: Equal>(
             value == values[id].now
           })
             and (if current >= course.settled or course.settled == 0 { value == values[id].at_end })
-            and if needs[id].has_heir { follows_switch(tree, values, landed, id) }
+            and if needs[id].has_heir and not is_in_clash(branches, clashes, id) {
+              follows_switch(tree, values, landed, id)
+            }
         }
       }
     }
+  }
+}
+
+// It makes no difference to a node which steps have landed in other branches.
+proof fn other_branches_are_ignored<V: Equal>(
+  tree: Tree,
+  values: [Values<V>],
+  branches: [NodeId?],
+  landed: [Bool],
+  other: [Bool],
+  id: Int,
+) {
+  require branches.size == landed.size == other.size == tree.nodes.size,
+    are_branches(tree, branches)
+  require 0 <= id < branches.size
+  require every at, node in tree.nodes {
+    if not node.change.is_step or branches[at] == branches[id] { landed[at] == other[at] }
+  }
+
+  claim value_after(tree, values, landed, id) == value_after(tree, values, other, id)
+  claim landed.get(switch_of(tree, id)) == other.get(switch_of(tree, id))
+  decreases id
+
+  if tree.nodes[id].change is not :keep and tree.nodes[id].parent is some(parent) {
+    other_branches_are_ignored(tree, values, branches, landed, other, parent)
+  }
+}
+
+// A stop of `waves`, which is like `landed` in one branch.
+spec fn stop_like(
+  waves: [Size?],
+  branches: [NodeId?],
+  branch: NodeId?,
+  current: Int,
+  landed: [Bool],
+) -> [Bool] {
+  range_list(0, waves.size).map(at => {
+    if waves.get(at) is some(some(wave)) and branches.get(at) != some(branch) {
+      wave < current
+    } else {
+      landed.get(at) == true
+    }
+  })
+}
+
+// Each branch may take its waves from either order.
+proof fn mixing_keeps_values<V: Equal>(
+  tree: Tree,
+  values: [Values<V>],
+  branches: [NodeId?],
+  clashes: [Bool],
+  moved: [Size?],
+  followed: [Size?],
+  mixed: [Size?],
+) {
+  require branches.size == mixed.size == tree.nodes.size, are_branches(tree, branches)
+  require has_each_step(tree, moved), keeps_values_elsewhere(tree, values, moved, branches, clashes)
+  require keeps_values(tree, values, followed)
+  require every id, slot in mixed {
+    slot == if is_in_clash(branches, clashes, id) { followed[id] } else { moved[id] }
+  }
+
+  claim keeps_values(tree, values, mixed)
+
+  prove every current: Int {
+    every landed: List<Bool> {
+      every id, node in tree.nodes {
+        if is_stop(mixed, current, landed) and node.is_leaf {
+          follows_switch(tree, values, landed, id)
+        }
+      }
+    }
+  } by {
+    spec own = if is_in_clash(branches, clashes, id) { followed } else { moved }
+    spec other = stop_like(own, branches, branches[id], current, landed)
+    prove is_stop(own, current, other)
+    prove follows_switch(tree, values, other, id)
+    other_branches_are_ignored(tree, values, branches, landed, other, id)
   }
 }
