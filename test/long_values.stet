@@ -15,6 +15,38 @@ fn sparse_copies<V: Copy + Owned>(value: V) -> List<Node<V>> {
   nodes
 }
 
+// 10,000 leaves in 200 groups, each with 1,000 bytes of its own, so nearly every choice is a tie.
+fn all_different() -> List<Node<Text>> {
+  var nodes: List<Node<Text>> = [group("all")]
+  for site in 0..200 { nodes.push(group("site{site}", "all")) }
+  for n in 0..10_000 {
+    key = "{n}".pad_start(1000)
+    nodes.push(leaf("device{n}", "site{n % 200}", [key], :declared(key)))
+  }
+
+  nodes
+}
+
+fn can_plan_in(memory: Int, nodes: [Node<Text>]) -> Bool {
+  _ = tasks.isolated(
+    tasks.Limits { memory },
+    () => overrides.plan(nodes).cost,
+  ) catch tasks.StopReport(report) {
+    if report.reason != :memory { fail report }
+    return false
+  }
+
+  true
+}
+
+// `estimate` is the number of bytes that the README's section on size gives.
+fn check_estimate(title: Str, nodes: [Node<Text>], estimate: Int) {
+  if can_plan_in(estimate / 2, nodes) or not can_plan_in(2 * estimate, nodes) {
+    Log.line("{title}: the plan's memory isn't within a factor of two of {estimate} bytes")
+    panic("the README's figure is wrong")
+  }
+}
+
 // The plan alone takes 2 GB, and the rollout gets a tenth of that.
 fn leave_one_until_last() {
   certificate = "x".repeat(20_000)
@@ -33,4 +65,8 @@ fn leave_one_until_last() {
   }
 }
 
-fn main() { leave_one_until_last() }
+fn main() {
+  leave_one_until_last()
+  check_estimate("one long value", sparse_copies<Text>("x".repeat(20_000)), 90_000_000)
+  check_estimate("10,000 long values", all_different(), 120_000_000)
+}

@@ -36,3 +36,4 @@ shows() {
 }
 
 shows "a way back that protects a leaf that has joined" 'refused: "n" would end with no value'
+shows "how to plan with long values in little memory" 'remove 1000 copies and add 0, at a cost of 0'
