@@ -166,3 +166,25 @@ test "a rollout only pays for the long values that are declared or change, with 
 
   expect tasks.isolated(limits, () => rollout(nodes, found, 1).size) == steps.size
 }
+
+// What the README's section on size gives for the call itself, without the caller's own nodes.
+fn bytes_by_readme(nodes: [Node<Int>]) -> Int {
+  60 * nodes.count(node => node.accepts is none) * count_values(nodes)
+}
+
+table Length | bytes: Size {
+  short      | 8
+  key        | 100
+  long       | 1000
+}
+
+test "a plan takes no more than twice the memory that the README gives" (
+  shape: Shape,
+  length: Length,
+  seed: u64,
+) {
+  short = random_hierarchy(shape, [1, 12, 100], seed)
+  nodes = with_long_values(short, length.bytes)
+  limits = tasks.Limits { memory: 100_000 + 2 * bytes_by_readme(short) }
+  expect tasks.isolated(limits, () => plan(nodes).choices.size) == nodes.size
+}
