@@ -154,11 +154,11 @@ wave 3: b
 
 ## Size
 In planning, the number of different values, k, matters as much as the number of nodes. Depth doesn't matter at all.
-- **`plan`** takes k steps for each node. Each group needs about 60 bytes for each value.
+- **`plan`** takes k steps for each node. Its memory is given below.
 - **`plan_with_costs`** takes k² steps for each group, and for a leaf k for each value that it accepts. Its table of costs needs another 8k² bytes. So use `plan` if every change costs the same.
 - **`rollout`** takes a few steps for each node, each value that a leaf lists, each declaration in the plan and each name in `until_last`, whatever k is. A million nodes take about 0.6 s, in a flat fleet or in a chain, and under a second with half or all of them listed. A list adds little time and memory, however long the values are.
 
-These times are on one core. The costs were the distances between numbers, and costs with many ties can take three times as long.
+These times are on one core, with Int values. The costs were the distances between numbers, and costs with many ties can take three times as long.
 
 | Leaves | Groups | Values | `plan` | `plan_with_costs` |
 |-:|-:|-:|-:|-:|
@@ -169,6 +169,57 @@ These times are on one core. The costs were the distances between numbers, and c
 | 20,000 | 2,000 | 2,000 | 1 s | 1 min |
 | 50,000 | 5,000 | 5,000 | 6 s, in 1.4 GB | not tried |
 | 100,000 | 20 | 100,000 | 3 min | needs 80 GB |
+
+### Memory
+Besides your own nodes, a plan needs about:
+- 400 bytes for each node.
+- 60 bytes for each value that each node may have: k for a group, and for a leaf those that it accepts.
+- **A copy of a value for every node, alternative and declaration in the plan,** and one for each of the k values. A copy takes 50 bytes, plus the length of the value if it's a Text or holds other data outside itself. Even a node that only inherits has one, in its `Choice`.
+
+Alternatives come from ties. Where leaves agree there are few, and where no two leaves agree a group has about k. At most, a group has 2k, and a leaf two for each value that it accepts.
+
+| Hierarchy | Copies | By these figures | Measured peak | With numbered values |
+|-|-:|-:|-:|-:|
+| 100,000 groups and 1,000 leaves, with one value of 20,000 bytes | 102,000 | 2.1 GB | 2.1 GB | 50 MB |
+| 200 groups and 10,000 leaves, each leaf with 1,000 bytes of its own | 2,000,000 | 2.3 GB | 2.3 GB | 130 MB |
+
+### Long values
+Number long values, such as certificates, and plan with the numbers. You get the same plan, and each text is only held once. This is the first hierarchy above:
+
+```stet
+import local/overrides { Node, group, leaf }
+
+// A text's number is its position in `texts`.
+fn number(text: Str, edit texts: Set<Text>) -> Int {
+  texts.add(text)
+  texts.position(text) else panic("it has just been added")
+}
+
+fn main() {
+  certificate = "x".repeat(20_000)
+  var texts = Set<Text>()
+  var nodes: List<Node<Int>> = [group("0", existing: :declared(number(certificate, edit texts)))]
+  for n in 1..=100_000 { nodes.push(group("{n}", "{(n - 1) / 10}")) }
+  for n in 99_001..=100_000 {
+    value = number(certificate, edit texts)
+    nodes.push(leaf("device{n}", "{n}", [value], :declared(value)))
+  }
+
+  plan = overrides.plan(nodes)
+  for it in plan.keep {
+    Console.print("keep {texts.key_at(it.value).size} bytes on {it.node}")
+  }
+
+  Console.print(
+    "remove {plan.remove.size} copies and add {plan.add.size}, at a cost of {plan.cost}"
+  )
+}
+```
+```text
+keep 20000 bytes on 0
+remove 1000 copies and add 0, at a cost of 0
+```
+Keep `texts` with the plan. When you roll it out, resume or back out, number the nodes' values with that same set, so that each text keeps its number. A cost function of your own can look its two values up there too.
 
 ## What's proved
 The proofs cover Int and Text values. For a type of your own, see "Where the proofs stop".
@@ -223,7 +274,9 @@ The statements are in promises.stet, refusals.stet and rollout_promises.stet, in
 - Which reason a rollout gives if several hold, and that for a malformed hierarchy it's the same as in planning.
 - The wording of each `Problem` and `Refusal`.
 - That the cost function is called once for each ordered pair of different values.
-- That the time and memory of `plan` and `rollout` grow no faster than Size says, with Int values (tests/growth.tests). Nothing checks the 60 bytes, and Text values with many ties can take far more.
+- That the time and memory of `plan` and `rollout` grow no faster than Size says, with Int values (tests/growth.tests).
+- That `plan` takes at most twice the memory that Size gives, with short or long texts, and that a list adds little memory to a rollout of long ones (tests/growth.tests). The time that it adds was only measured. test/long_values.stet holds the two hierarchies under Memory to within a factor of two, either way, and the first to 200 MB once it's numbered.
+- That numbering the values gives the same plan.
 - That the examples in this README print what it shows (test/readme.sh), and that swapping `add` and `remove` leads back to where a plan started. The way back is a rollout, so all that's proved of those holds for it.
 - That a program can be released with a type of its own and a cost function that has effects (test/importer.sh). With any type, indexes and sums that the compiler doesn't see to be safe are checked at run time.
 

@@ -39,7 +39,7 @@ fn can_plan_in(memory: Int, nodes: [Node<Text>]) -> Bool {
   true
 }
 
-// `estimate` is the number of bytes that the README's section on size gives.
+// `estimate` is the number of bytes that the README's section on memory gives.
 fn check_estimate(title: Str, nodes: [Node<Text>], estimate: Int) {
   if can_plan_in(estimate / 2, nodes) or not can_plan_in(2 * estimate, nodes) {
     Log.line("{title}: the plan's memory isn't within a factor of two of {estimate} bytes")
@@ -65,8 +65,25 @@ fn leave_one_until_last() {
   }
 }
 
+// The README's advice for long values. The limit covers the nodes as well as the plan.
+fn plan_with_numbers() {
+  found = tasks.isolated(
+    tasks.Limits { memory: 200_000_000 },
+    () => overrides.plan(sparse_copies<Int>(0)),
+  )
+
+  leaves = List.filled_by(1000, n => "leaf{n}")
+  if found.cost != 0
+      or not found.add.is_empty()
+      or found.keep.map(it => it.node) != ["0"]
+      or found.remove.map(it => it.node) != leaves {
+    panic("plan with numbered values: a cost of {found.cost}, or the wrong edits")
+  }
+}
+
 fn main() {
   leave_one_until_last()
-  check_estimate("one long value", sparse_copies<Text>("x".repeat(20_000)), 90_000_000)
-  check_estimate("10,000 long values", all_different(), 120_000_000)
+  plan_with_numbers()
+  check_estimate("one long value", sparse_copies<Text>("x".repeat(20_000)), 2_100_000_000)
+  check_estimate("10,000 long values", all_different(), 2_300_000_000)
 }

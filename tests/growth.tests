@@ -167,9 +167,22 @@ test "a rollout only pays for the long values that are declared or change, with 
   expect tasks.isolated(limits, () => rollout(nodes, found, 1).size) == steps.size
 }
 
-// What the README's section on size gives for the call itself, without the caller's own nodes.
-fn bytes_by_readme(nodes: [Node<Int>]) -> Int {
-  60 * nodes.count(node => node.accepts is none) * count_values(nodes)
+// What the README's section on memory gives for a plan of `nodes`, if each value has `length`
+// bytes.
+fn bytes_by_readme(nodes: [Node<Int>], length: Size) -> Int {
+  found = plan(nodes)
+  value_count = count_values(nodes)
+  alternatives = found.choices.sum(choice => choice.alternatives.size)
+  declarations = found.keep.size + found.remove.size + found.add.size
+  copies = nodes.size + alternatives + declarations + value_count
+  options = nodes.sum(node => node.accepts?.size else value_count)
+  400 * nodes.size + 60 * options + (50 + length) * copies
+}
+
+fn fits_twice_the_readme(nodes: [Node<Int>], length: Size) -> Bool {
+  long = with_long_values(nodes, length)
+  limits = tasks.Limits { memory: 100_000 + 2 * bytes_by_readme(nodes, length) }
+  tasks.isolated(limits, () => plan(long).choices.size) == nodes.size
 }
 
 table Length | bytes: Size {
@@ -183,8 +196,18 @@ test "a plan takes no more than twice the memory that the README gives" (
   length: Length,
   seed: u64,
 ) {
-  short = random_hierarchy(shape, [1, 12, 100], seed)
-  nodes = with_long_values(short, length.bytes)
-  limits = tasks.Limits { memory: 100_000 + 2 * bytes_by_readme(short) }
-  expect tasks.isolated(limits, () => plan(nodes).choices.size) == nodes.size
+  expect fits_twice_the_readme(random_hierarchy(shape, [1, 12, 100], seed), length.bytes)
+}
+
+test "the README's memory covers leaves that accept many values" {
+  shape = Shape { groups: :few, leaves: :many, values: :many, accepted: :many, reach: :one }
+  expect fits_twice_the_readme(random_hierarchy(shape, [1, 12, 100], 1), 100)
+}
+
+// A number and the long text that's made of it read the same, without the padding and the quotes.
+fn unpadded(written: Str) -> Text { written.replace(" ", "").replace("\"", "") }
+
+test "long values get the same plan as their numbers" (shape: Shape, seed: u64) {
+  numbered = random_hierarchy(shape, [1, 3, 25], seed)
+  expect unpadded("{plan(with_long_values(numbered, 100))}") == unpadded("{plan(numbered)}")
 }
