@@ -92,6 +92,7 @@ pub fn outline<V>(nodes: [Node<V>]) -> Outline fails Problem {
   order = parents_first(nodes, parents)
   var ids = List<NodeId>.filled(nodes.size, 0)
   for id, position in order {
+    // So far, `ids` undoes `order`.
     invariant every earlier in 0..id { ids[order[earlier]] == earlier }
 
     ids[position] = id
@@ -168,6 +169,8 @@ fn parents_first<V>(nodes: [Node<V>], parents: [Size?]) -> List<Size> fails Prob
   for start in 0..nodes.size {
     // Between climbs, every node that has been reached is placed, after its parent.
     invariant path.is_empty() and is_top_down(order, parents)
+
+    // Each climb places the node that it starts from, so none is missed.
     invariant every at in 0..start { order.has(at) }
 
     var next: Size? = start

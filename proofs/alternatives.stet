@@ -115,7 +115,6 @@ proof fn example_is_a_rival<V: Equal>(
 
   completion.completing_loses_nothing(tree, start, it.extra_removals, nodes.size)
   values = completion.completed(tree, start, nodes.size)
-  translation.labels_are_valid(nodes, other_values, numbering, values)
   rival = translation.labels_for(numbering, values)
   translation.scores_agree(nodes, cost, numbering, rival, values)
 

@@ -242,8 +242,6 @@ proof fn mixing_keeps_values<V: Equal>(
   } by {
     spec own = if is_in_clash(branches, clashes, id) { followed } else { moved }
     spec other = stop_like(own, branches, branches[id], current, landed)
-    prove is_stop(own, current, other)
-    prove follows_switch(tree, values, other, id)
     other_branches_are_ignored(tree, values, branches, landed, other, id)
   }
 }
