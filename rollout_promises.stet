@@ -174,7 +174,7 @@ pub spec fn is_made_by<V: Equal>(
   }
 }
 
-// Rule 15. Which step lists a leaf depends only on the nodes and the plan. By rule 11, so does all
+// Rule 12. Which step lists a leaf depends only on the nodes and the plan. By rule 11, so does all
 // else about the steps, except for their waves.
 pub spec fn lists_leaves_at_nearest<V: Equal>(
   nodes: [Node<V>],
