@@ -1,4 +1,7 @@
+// Plans for hierarchies that are small or regular enough to work out by hand.
+
 import overrides { Alternative, Declaration, Node, Plan, group, leaf, plan, plan_with_costs }
+import ./fixtures { device }
 
 fn written<V: Shown>(declarations: [Declaration<V>]) -> Text {
   declarations.map(declaration => "{declaration.node}={declaration.value}").join(" ")
@@ -6,11 +9,6 @@ fn written<V: Shown>(declarations: [Declaration<V>]) -> Text {
 
 fn edits<V: Shown>(found: Plan<V>) -> Text {
   "keep [{written(found.keep)}] remove [{written(found.remove)}] add [{written(found.add)}]"
-}
-
-// A leaf that carries its own copy of the only value that it accepts.
-fn device(name: Str, parent: Str, value: Str) -> Node<Text> {
-  leaf<Text>(name, parent, [value], :declared(value))
 }
 
 test "copies give way to a default, and the exception stays" {
