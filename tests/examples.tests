@@ -1,7 +1,7 @@
 // Plans for hierarchies that are small or regular enough to work out by hand.
 
 import overrides { Alternative, Declaration, Node, Plan, group, leaf, plan, plan_with_costs }
-import ./fixtures { device }
+import ./fixtures { changing_default, device }
 
 fn written<V: Shown>(declarations: [Declaration<V>]) -> Text {
   declarations.map(declaration => "{declaration.node}={declaration.value}").join(" ")
@@ -37,6 +37,32 @@ test "a thousand copies become three declarations" {
 test "a declaration that changes its value is removed and added" {
   found = plan<Text>([group("all", existing: :declared("old")), leaf("a", "all", ["new"])])
   expect edits(found) == "keep [] remove [all=old] add [all=new]"
+}
+
+test "a default changes for the majority, and the leaf that relied on it takes a copy" {
+  expect edits(plan(changing_default(none))) == "keep [] remove [u=x c=y d=y e=y] add [u=y off=x]"
+}
+
+test "one device's own value may become the default, since a top always declares one" {
+  found =
+    plan<Text>([group("t"), device("a", "t", "x"), device("b", "t", "y"), device("c", "t", "z")])
+  expect edits(found) == "keep [b=y c=z] remove [a=x] add [t=x]"
+  expect found.cost == 2
+  expect found.choices[0].alternatives == [
+    Alternative { value: "y", is_declared: true, extra_removals: 0 },
+    Alternative { value: "z", is_declared: true, extra_removals: 0 },
+  ]
+}
+
+test "an empty group loses its default only if that saves something" {
+  nodes: List<Node<Text>> = [
+    group("t", existing: :declared("x")),
+    leaf("a", "t", ["x"]),
+    group("e", "t", :declared("z")),
+  ]
+
+  expect edits(plan(nodes)) == "keep [t=x] remove [e=z] add []"
+  expect edits(plan_with_costs(nodes, (_, _) => 0)) == "keep [t=x e=z] remove [] add []"
 }
 
 test "a pin stays, though every leaf has to override it" {

@@ -1,6 +1,6 @@
 // The small hierarchies that several files of tests use, and a short way to write a rollout.
 
-import overrides { Node, Step, group, leaf, plan, rollout }
+import overrides { Existing, Node, Step, group, leaf, plan, rollout }
 
 // A leaf that carries its own copy of the only value that it accepts.
 pub fn device(name: Str, parent: Str, value: Str) -> Node<Text> {
@@ -43,6 +43,20 @@ pub fn stray_defaults() -> List<Node<Text>> {
 pub fn changing_default(parent: Text?) -> List<Node<Text>> {
   [group<Text>("u", parent, :declared("x")), leaf("off", "u", ["x"])]
     + ["c", "d", "e"].map(name => device(name, "u", "y"))
+}
+
+// The same hierarchy, once the named nodes have come to declare something else.
+pub fn redeclared(
+  take nodes: List<Node<Text>>,
+  changes: [(Str, Existing<Text>)],
+) -> List<Node<Text>> {
+  for (name, existing) in changes {
+    for edit node in nodes {
+      if node.name == name { node.existing = existing }
+    }
+  }
+
+  nodes
 }
 
 fn shown(value: Text?) -> Text { value else "-" }

@@ -1,19 +1,11 @@
 // Rollouts in the usual order: their waves, a limit, resuming and refusals.
 
 import overrides { Existing, Node, Problem, Refusal, group, leaf, plan, plan_with_costs, rollout }
-import ./fixtures { device, fleet, from_the_start, stray_defaults, time_zones, written }
-
-// The fleet, in which these nodes now have other declarations.
-fn fleet_with(changes: [(Str, Existing<Text>)]) -> List<Node<Text>> {
-  var nodes = fleet()
-  for (name, existing) in changes {
-    for edit node in nodes {
-      if node.name == name { node.existing = existing }
-    }
-  }
-
-  nodes
+import ./fixtures {
+  changing_default, device, fleet, from_the_start, redeclared, stray_defaults, time_zones, written,
 }
+
+fn fleet_with(changes: [(Str, Existing<Text>)]) -> List<Node<Text>> { redeclared(fleet(), changes) }
 
 fn resumed(nodes: [Node<Text>]) -> List<Text> { written(rollout(nodes, plan(fleet()))) }
 
@@ -58,6 +50,15 @@ test "a declared none isn't taken for no declaration" {
   [[step]] = rollout(nodes, plan(nodes)) else panic("there's one step")
   expect step.node == "t" and step.from is none and step.to is some(none)
   expect step.leaves is [change] and change.from is none and change.to is none
+}
+
+test "the empty text is a name and a value like any other" {
+  nodes: List<Node<Text>> = [group(""), device("a", "", ""), device("b", "", "")]
+  found = plan(nodes)
+  expect found.cost == 0 and found.keep.is_empty()
+  expect found.add.map(it => (it.node, it.value)) == [("", "")]
+  expect found.remove.map(it => (it.node, it.value)) == [("a", ""), ("b", "")]
+  expect written(rollout(nodes, found)) == [" ->", "a >-, b >-"]
 }
 
 test "with nothing to do there are no waves" {
@@ -129,4 +130,18 @@ test "a malformed hierarchy is refused as it is in planning" {
   nodes = fleet_with([("c", :declared("z"))]) + [extra]
   expect plan(nodes) fails (problem)
   expect resumed(nodes) fails Problem(problem)
+}
+
+test "the limit is refused first, then a malformed hierarchy, a declaration and a leaf's end" {
+  found = plan(changing_default(none))
+  var nodes = redeclared(changing_default(none), [("e", :declared("z"))]) + [device("c", "u", "y")]
+  nodes[1] = leaf("off", "u", ["z"])
+  expect rollout(nodes, found, limit: 0) fails Refusal.limit_too_low(0)
+  expect rollout(nodes, found) fails Problem.duplicate_name("c")
+
+  _ = nodes.pop()
+  expect rollout(nodes, found) fails Refusal.unexpected_declaration("e")
+
+  nodes = redeclared(nodes, [("e", :declared("y"))])
+  expect rollout(nodes, found) fails Refusal.ends_unaccepted("off")
 }

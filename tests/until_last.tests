@@ -2,7 +2,7 @@
 
 import overrides { Existing, Node, Refusal, group, leaf, plan, rollout }
 import ./fixtures {
-  changing_default, device, fleet, from_the_start, stray_defaults, time_zones, written,
+  changing_default, device, fleet, from_the_start, redeclared, stray_defaults, time_zones, written,
 }
 
 fn leaving(nodes: [Node<Text>], names: [Text], limit: Int? = none) -> List<Text> {
@@ -22,6 +22,12 @@ fn harmless_copies(parent: Text?, existing: Existing<Text>) -> List<Node<Text>> 
     device("a", "g", "x"),
     device("b", "g", "x"),
   ]
+}
+
+// The copies on g, a and b are in the same branch as the default that changes.
+fn copies_under_a_changing_default() -> List<Node<Text>> {
+  changing_default(none)
+    + [group<Text>("g", "u", :declared("y")), device("a", "g", "y"), device("b", "g", "y")]
 }
 
 test "a listed step goes in a wave of its own at the end, and the limit cuts the waves afterward" {
@@ -145,8 +151,19 @@ test "a clash in one branch doesn't bring a listed step forward in another" {
 }
 
 test "within a branch that has a clash, a copy waits for a listed copy above it" {
-  nodes = changing_default(none)
-    + [group<Text>("g", "u", :declared("y")), device("a", "g", "y"), device("b", "g", "y")]
-  expect leaving(nodes, ["g", "off"])
+  expect leaving(copies_under_a_changing_default(), ["g", "off"])
     == ["off ->x, g y>-", "u x>y", "c y>-, d y>-, e y>-, a y>-, b y>-"]
+}
+
+test "once the step that clashed has landed, a resumed rollout leaves the other listed one last" {
+  start = copies_under_a_changing_default()
+  now = redeclared(start, [("off", :declared("x"))])
+  expect written(rollout(now, plan(start), until_last: ["g", "off"]))
+    == ["u x>y", "c y>-, d y>-, e y>-, a y>-, b y>-", "g y>-"]
+}
+
+test "branches that each have a clash share their waves" {
+  nodes = changing_default(none) + [group<Text>("t"), device("a", "t", "x"), device("b", "t", "x")]
+  expect leaving(nodes, ["off", "t", "a"])
+    == ["off ->x, t ->x", "u x>y, b x>-", "c y>-, d y>-, e y>-", "a x>-"]
 }
