@@ -1,9 +1,10 @@
 // A hierarchy with many different values has to be planned and rolled out in reasonable time and
 // memory.
 
-import overrides { Declaration, Existing, Node, Plan, group, leaf, plan, plan_with_costs, rollout }
+import overrides { Declaration, Existing, Node, Plan, group, leaf, plan, rollout }
 import random
 import tasks
+import ./shapes { Scale, Shape, random_hierarchy, with_long_values }
 
 test "a thousand sites, each with a value of its own" {
   var nodes: List<Node<Int>> = [group("all")]
@@ -16,44 +17,6 @@ test "a thousand sites, each with a value of its own" {
 
   found = plan(nodes)
   expect found.cost == 999 and found.remove.size == 2000 and found.add.size == 1000
-}
-
-table Scale {
-  one
-  few
-  many
-}
-
-// Each leaf lists `accepted` values. Each node's parent is among the `reach` nodes before it, so a
-// small reach makes a deep hierarchy.
-type Shape { groups: Scale, leaves: Scale, values: Scale, accepted: Scale, reach: Scale }
-
-// `counts` has the number that each Scale stands for.
-fn random_hierarchy(shape: Shape, counts: [Size; 3], seed: u64) -> List<Node<Int>> {
-  groups = counts[Int(shape.groups)]
-  values = counts[Int(shape.values)]
-  reach = counts[Int(shape.reach)]
-
-  var rng = random.new(seed), nodes = List<Node<Int>>()
-  for at in 0..groups + counts[Int(shape.leaves)] {
-    parent = if at == 0 { none } else { some("{at - 1 - rng.below(min(at, reach))}") }
-    accepts = List.filled_by(counts[Int(shape.accepted)], _ => rng.below(values))
-    existing: Existing<Int> = match rng.below(10) {
-      0 => :pinned(accepts[0])
-      1..=5 => :declared(rng.below(values))
-      else => :nothing
-    }
-
-    nodes.push(
-      if at < groups {
-        group("{at}", parent, existing)
-      } else {
-        leaf("{at}", parent, accepts, existing)
-      }
-    )
-  }
-
-  nodes
 }
 
 fn count_values(nodes: [Node<Int>]) -> Size {
@@ -77,13 +40,6 @@ test "no shape takes more than a fixed amount for each node and value" (shape: S
   }
 
   expect tasks.isolated(limits, () => plan(nodes).choices.size) == nodes.size
-}
-
-// `plan` takes a shortcut that `plan_with_costs` can't, which mustn't show even in the last
-// tie-break or in the order of the alternatives.
-test "plan gives the same answer as a cost of 1 for each change" (shape: Shape, seed: u64) {
-  nodes = random_hierarchy(shape, [1, 3, 25], seed)
-  expect plan(nodes) == plan_with_costs(nodes, (_, _) => 1)
 }
 
 // No two declarations have the same value. The plan is written by hand, since planning would take
@@ -124,20 +80,6 @@ test "a rollout takes a fixed amount for each node, at any depth" (reach: Scale,
     names = nodes.filter(_ => rng.below(one_in) == 0).map(node => node.name)
     expect tasks.isolated(limits, () => rollout(nodes, found, 1, names).size) == steps
   }
-}
-
-// The same hierarchy with `length` bytes in each value. They only differ at the very end.
-fn with_long_values(nodes: [Node<Int>], length: Size) -> List<Node<Text>> {
-  nodes.map(node => Node<Text> {
-    name: node.name,
-    parent: node.parent,
-    accepts: node.accepts.map(accepted => accepted.map(value => "{value}".pad_start(length))),
-    existing: match node.existing {
-      :nothing => :nothing
-      :declared(value) => :declared("{value}".pad_start(length))
-      :pinned(value) => :pinned("{value}".pad_start(length))
-    },
-  })
 }
 
 // Few nodes declare anything, so there's no room for a copy of what each of the others inherits.
@@ -202,12 +144,4 @@ test "a plan takes no more than twice the memory that the README gives" (
 test "the README's memory covers leaves that accept many values" {
   shape = Shape { groups: :few, leaves: :many, values: :many, accepted: :many, reach: :one }
   expect fits_twice_the_readme(random_hierarchy(shape, [1, 12, 100], 1), 100)
-}
-
-// A number and the long text that's made of it read the same, without the padding and the quotes.
-fn unpadded(written: Str) -> Text { written.replace(" ", "").replace("\"", "") }
-
-test "long values get the same plan as their numbers" (shape: Shape, seed: u64) {
-  numbered = random_hierarchy(shape, [1, 3, 25], seed)
-  expect unpadded("{plan(with_long_values(numbered, 100))}") == unpadded("{plan(numbered)}")
 }
