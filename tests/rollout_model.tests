@@ -175,7 +175,8 @@ fn declaring(value: Int?) -> Existing<Int> {
   if value is some(declared) { :declared(declared) } else { :nothing }
 }
 
-fn random_world(edit rng: random.Rng) -> World {
+// A plan that the package made for a random hierarchy, which may have changed since.
+fn world_with_real_plan(edit rng: random.Rng) -> World {
   var nodes = List.filled_by(2 + rng.below(6), at => random_node("{at}", edit rng))
   rearrange(edit nodes, edit rng)
   costs = List.filled_by(value_count, _ => List.filled_by(value_count, _ => rng.below(4)))
@@ -218,20 +219,25 @@ fn malformation(nodes: [Node<Int>]) -> Problem? {
   none
 }
 
-fn compare_with_model(world: World, limit: Int?) {
-  if malformation(world.nodes) is some(problem) {
-    expect rollout(world.nodes, world.found, limit) fails Problem(problem)
+// `listed` is the set of nodes to leave until last.
+fn compare_with_model(world: World, limit: Int?, listed: Int? = none) {
+  World { nodes, found } = world
+  names = world.positions().filter(at => holds(listed else 0, at)).map(at => nodes[at].name)
+  if malformation(nodes) is some(problem) {
+    expect rollout(nodes, found, limit, names) fails Problem(problem)
   } else if world.refusals().first() is some(reason) {
-    expect rollout(world.nodes, world.found, limit) fails Refusal(reason)
+    expect rollout(nodes, found, limit, names) fails Refusal(reason)
+  } else if listed is some(set) {
+    compare_order(world, set, limit, rollout(nodes, found, limit, names))
   } else {
-    expect rollout(world.nodes, world.found, limit) == world.expected(world.usual_waves(), limit)
+    expect rollout(nodes, found, limit) == world.expected(world.usual_waves(), limit)
   }
 }
 
 test "a rollout has the earliest safe waves, or is refused for the first reason" (seed: u64) {
   var rng = random.new(seed)
   for _ in 0..20 {
-    world = random_world(edit rng)
+    world = world_with_real_plan(edit rng)
     compare_with_model(world, none)
     compare_with_model(world, 1 + rng.below(3))
   }
@@ -252,7 +258,7 @@ test "the way back safely reaches the plan's start, or is refused, whatever has 
 ) {
   var rng = random.new(seed)
   for _ in 0..20 {
-    var world = random_world(edit rng)
+    var world = world_with_real_plan(edit rng)
     for at in world.positions().filter(_ => rng.below(3) > 0) {
       if world.now(at) != world.end(at) { world.nodes[at].existing = declaring(world.end(at)) }
     }
@@ -263,7 +269,7 @@ test "the way back safely reaches the plan's start, or is refused, whatever has 
 }
 
 test "a hierarchy with several faults is refused for the same one as in planning" (seed: u64) {
-  var rng = random.new(seed), world = random_world(edit rng)
+  var rng = random.new(seed), world = world_with_real_plan(edit rng)
   for _ in 0..3 {
     edit node = world.nodes[rng.below(world.nodes.size)]
     match rng.below(8) {
@@ -288,7 +294,7 @@ fn World.push_edit(edit self, node: Str, parent: Text?, from: Int?, to: Int?) {
 }
 
 // Any edits at all, with two values so that they often repeat. A planner would choose few of them.
-fn arbitrary_world(edit rng: random.Rng) -> World {
+fn world_with_made_up_plan(edit rng: random.Rng) -> World {
   var shape = List.filled_by(2 + rng.below(6), at => random_node("{at}", edit rng))
   rearrange(edit shape, edit rng)
   var world = World { nodes: [], found: Plan { cost: 0 } }
@@ -392,17 +398,6 @@ fn World.possible_clashes(self, listed: Int) -> List<Int> {
   answers
 }
 
-fn compare_list_with_model(world: World, listed: Int, limit: Int?) {
-  names = world.positions().filter(at => holds(listed, at)).map(at => world.nodes[at].name)
-  if malformation(world.nodes) is some(problem) {
-    expect rollout(world.nodes, world.found, limit, names) fails Problem(problem)
-  } else if world.refusals().first() is some(reason) {
-    expect rollout(world.nodes, world.found, limit, names) fails Refusal(reason)
-  } else {
-    compare_order(world, listed, limit, rollout(world.nodes, world.found, limit, names))
-  }
-}
-
 fn compare_order(world: World, listed: Int, limit: Int?, found: [List<Step<Int>>]) {
   usual = rollout(world.nodes, world.found)
   expect found.flat_map(wave => wave).sorted_by(step => step.node[..])
@@ -417,16 +412,17 @@ test "listed steps go last if that's harmless, or else those that wait for them 
 ) {
   var rng = random.new(seed)
   for _ in 0..10 {
-    for world in [random_world(edit rng), arbitrary_world(edit rng)] {
-      compare_list_with_model(world, 1 << rng.below(world.nodes.size), none)
-      compare_list_with_model(world, rng.below(1 << world.nodes.size), 1 + rng.below(3))
+    for world in [world_with_real_plan(edit rng), world_with_made_up_plan(edit rng)] {
+      compare_with_model(world, none, listed: 1 << rng.below(world.nodes.size))
+      listed = rng.below(1 << world.nodes.size)
+      compare_with_model(world, 1 + rng.below(3), listed)
     }
   }
 }
 
 // Two or three short chains of edits. Each is a tree of its own, or is under an earlier node. That
 // may be a step or a declaration that stays, so the chains may or may not be separate branches.
-fn branching_world(edit rng: random.Rng) -> World {
+fn world_with_several_branches(edit rng: random.Rng) -> World {
   var world = World { nodes: [], found: Plan { cost: 0 } }
   while world.nodes.size < 6 {
     var parent: Text? = none
@@ -449,9 +445,9 @@ fn branching_world(edit rng: random.Rng) -> World {
 test "only a branch's own clash keeps its listed steps from going last" (seed: u64) {
   var rng = random.new(seed)
   for _ in 0..10 {
-    world = branching_world(edit rng)
+    world = world_with_several_branches(edit rng)
     limit: Int? = if rng.below(2) == 0 { 1 + rng.below(3) } else { none }
-    compare_list_with_model(world, rng.below(1 << world.nodes.size), limit)
+    compare_with_model(world, limit, listed: rng.below(1 << world.nodes.size))
   }
 }
 
