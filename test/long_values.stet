@@ -2,6 +2,7 @@
 
 import overrides { Node, group, leaf }
 import tasks
+import ./fleets { fleet }
 
 // The top declares the value. Under it are 100,000 groups, ten to a parent, and each of the last
 // 1,000 has a leaf with a copy.
@@ -10,18 +11,6 @@ fn sparse_copies<V: Copy + Owned>(value: V) -> List<Node<V>> {
   for n in 1..=100_000 { nodes.push(group("{n}", "{(n - 1) / 10}")) }
   for n in 0..1000 {
     nodes.push(leaf("leaf{n}", "{99_001 + n}", [value], :declared(value)))
-  }
-
-  nodes
-}
-
-// 10,000 leaves in 200 groups, each with 1,000 bytes of its own, so nearly every choice is a tie.
-fn all_different() -> List<Node<Text>> {
-  var nodes: List<Node<Text>> = [group("all")]
-  for site in 0..200 { nodes.push(group("site{site}", "all")) }
-  for n in 0..10_000 {
-    key = "{n}".pad_start(1000)
-    nodes.push(leaf("device{n}", "site{n % 200}", [key], :declared(key)))
   }
 
   nodes
@@ -85,5 +74,8 @@ fn main() {
   leave_one_until_last()
   plan_with_numbers()
   check_estimate("one long value", sparse_copies<Text>("x".repeat(20_000)), 2_100_000_000)
-  check_estimate("10,000 long values", all_different(), 2_300_000_000)
+
+  // Each leaf has 1,000 bytes of its own, so nearly every choice is a tie.
+  keys = fleet<Text>(10_000, 200, n => "{n}".pad_start(1000))
+  check_estimate("10,000 long values", keys, 2_300_000_000)
 }
