@@ -263,7 +263,7 @@ These are proved of `rollout` itself, for every list of nodes, every plan, every
 - **A rollout is proved safe for the nodes that you passed.** If anything else changes the hierarchy while the waves are being sent, call `rollout` again.
 - **They take the cost function to be a table:** it has no effects, and gives the same answer for the same two values.
 
-The statements are in promises.stet, refusals.stet and rollout_promises.stet, in terms that they and labeling.stet define and that call none of the package's code. overrides.stet and rollout.stet claim them, and proved.stet has them proved for both types.
+The statements are in promises/, in terms that call none of the package's code. overrides.stet and rollout.stet claim them, and proved.stet has them proved for both types.
 
 ## What's only tested
 - The last tie-break, which picks the value that's mentioned first when cost, removals and additions all tie.

@@ -3,9 +3,9 @@
 
 part proofs/hierarchy
 
-import ./labeling { accepts, declares_today, is_in_play, may_have, mentions, parent_of }
-import ./refusals { ancestor, is_own_ancestor, is_repeated, lacks_its_parent }
 import ./tree as numbered { Cost, Costs, NodeId, Tree, ValueId }
+import ./promises/labeling { accepts, declares_today, is_in_play, may_have, mentions, parent_of }
+import ./promises/problems { ancestor, is_own_ancestor, is_repeated, lacks_its_parent }
 
 // What a node declares today. A plan may remove a declaration unless it's pinned.
 pub type Existing<V> = nothing | declared(V) | pinned(V)
@@ -238,7 +238,7 @@ fn number_values<V: Key + Copy>(
 
   claim if fails problem {
     any node in nodes {
-      is_true_of_node(node, refusals.has_no_values(nodes, other_values), problem)
+      is_true_of_node(node, problems.has_no_values(nodes, other_values), problem)
     }
   }
 

@@ -6,19 +6,19 @@ pub module
 
 part rollout, proofs/edits, proofs/cheapest, proofs/alternatives, proofs/rollout
 
-import ./completion
 import ./hierarchy
-import ./labeling
-import ./optimum
-import ./placement
-import ./promises
-import ./refusals
-import ./rollout_promises
 import ./search
 import ./ties
-import ./translation
 import ./tree as numbered { ValueId }
 import ./waves
+import ./promises/labeling
+import ./promises/placement
+import ./promises/plan_promises
+import ./promises/problems
+import ./promises/rollout_promises
+import ./proofs/completion
+import ./proofs/optimum
+import ./proofs/translation
 
 pub type Node<V> = hierarchy.Node<V>
 pub type Existing<V> = hierarchy.Existing<V>
@@ -80,9 +80,9 @@ pub fn leaf<V>(
 pub fn plan<V: Key + Copy + Owned>(nodes: [Node<V>]) -> Plan<V> fails Problem {
   claim terminates
   claim never panics
-  claim if succeeds { promises.are_kept(nodes, one_per_change, [], result) }
-  claim if succeeds { refusals.is_well_formed(nodes, one_per_change, []) }
-  claim if fails problem { refusals.is_true(nodes, one_per_change, [], problem) }
+  claim if succeeds { plan_promises.are_kept(nodes, one_per_change, [], result) }
+  claim if succeeds { problems.is_well_formed(nodes, one_per_change, []) }
+  claim if fails problem { problems.is_true(nodes, one_per_change, [], problem) }
 
   numbering = hierarchy.number(nodes, [])
   answer = search.run(numbering.tree)
@@ -103,9 +103,9 @@ pub fn plan_with_costs<V: Key + Copy + Owned>(
   other_values: [V] = [],
 ) -> Plan<V> fails Problem {
   claim never panics  // Unless `cost` does.
-  claim if succeeds { promises.are_kept(nodes, cost, other_values, result) }
-  claim if succeeds { refusals.is_well_formed(nodes, cost, other_values) }
-  claim if fails problem { refusals.is_true(nodes, cost, other_values, problem) }
+  claim if succeeds { plan_promises.are_kept(nodes, cost, other_values, result) }
+  claim if succeeds { problems.is_well_formed(nodes, cost, other_values) }
+  claim if fails problem { problems.is_true(nodes, cost, other_values, problem) }
 
   var numbering = hierarchy.number(nodes, other_values)
   numbering.set_costs(cost)

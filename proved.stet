@@ -2,13 +2,13 @@
 // it.
 
 import ./hierarchy { Node }
-import ./optimum
 import ./overrides { Plan, Step }
-import ./placement { Placement, additions, has_no_repeats, is_valid, removals, total_cost }
-import ./promises
 import ./sankoff
 import ./ties { Ties }
-import ./tree { NodeId, Tree }
+import ./tree { NodeId, Placement, Tree }
+import ./promises/placement { additions, has_no_repeats, is_valid, removals, total_cost }
+import ./promises/plan_promises
+import ./proofs/optimum
 
 // A claim on a generic function is only proved for the types and the closures that it's given. A
 // table can stand for any cost function, so these two calls have the claims of `plan_with_costs`
@@ -68,23 +68,23 @@ pub proof fn forced_means_no_other_way(
   plan: Plan<Int>,
   at: Int,
 ) {
-  require promises.are_kept(nodes, cost, other_values, plan), 0 <= at < plan.choices.size
+  require plan_promises.are_kept(nodes, cost, other_values, plan), 0 <= at < plan.choices.size
 
   spec choice = plan.choices[at]
   claim choice.is_forced() == every rival: List<Int> {
-    if promises.is_as_cheap(nodes, cost, other_values, plan, rival) {
-      promises.does(nodes, rival, at, choice.value, choice.is_declared)
+    if plan_promises.is_as_cheap(nodes, cost, other_values, plan, rival) {
+      plan_promises.does(nodes, rival, at, choice.value, choice.is_declared)
     }
   }
 
   claim choice.is_value_forced() == every rival: List<Int> {
-    if promises.is_as_cheap(nodes, cost, other_values, plan, rival) {
+    if plan_promises.is_as_cheap(nodes, cost, other_values, plan, rival) {
       rival.get(at) == choice.value
     }
   }
 
   prove if choice.alternatives.size > 0 {
-    promises.is_real(nodes, cost, other_values, plan, at, choice.alternatives[0])
+    plan_promises.is_real(nodes, cost, other_values, plan, at, choice.alternatives[0])
   }
 }
 

@@ -1,10 +1,10 @@
 // Sankoff's method. One pass up the tree works out the best that each subtree can do for each value
 // of its top, and one pass down picks the values.
 
-import ./bounds
-import ./optimum { Total, exact }
-import ./placement { Placement, has_no_repeats, is_allowed, is_valid, total_cost }
-import ./tree { NodeId, Score, Tree, ValueId }
+import ./tree { NodeId, Placement, Score, Tree, ValueId }
+import ./promises/placement { has_no_repeats, is_allowed, is_valid, total_cost }
+import ./proofs/bounds
+import ./proofs/optimum { Total, exact }
 
 // `below[id][slot]` is the best score of everything under a node, given that the node has the value
 // `allowed[slot]`. Most nodes are leaves that allow only a few values, so most rows are short.

@@ -1,11 +1,11 @@
 // Runs the whole search on a numbered tree. The passes have conditions that their caller has to
 // prove. Here that's done once, where in generic code every importer would have to do it again.
 
-import ./optimum { Total }
-import ./placement { Placement, has_no_repeats, is_valid }
 import ./sankoff
 import ./ties { Ties }
-import ./tree { Tree }
+import ./tree { Placement, Tree }
+import ./promises/placement { has_no_repeats, is_valid }
+import ./proofs/optimum { Total }
 
 pub data Answer { chosen: Placement, tied: Ties, cost: i128 }
 

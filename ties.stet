@@ -4,12 +4,12 @@
 
 part proofs/ties, proofs/shortcut
 
-import ./bounds
-import ./completion { completed, is_start }
-import ./optimum
-import ./placement { inherited_at, is_allowed }
 import ./sankoff { Below }
 import ./tree { NodeId, Score, Tree, ValueId }
+import ./promises/placement { inherited_at, is_allowed }
+import ./proofs/bounds
+import ./proofs/completion { completed, is_start }
+import ./proofs/optimum
 
 // The two ways for a node to have one value. Each is none if no cheapest placement does that.
 // Otherwise it's the fewest removals that one which does needs beyond the best placement's.

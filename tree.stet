@@ -62,3 +62,6 @@ pub fn Tree.score_at(self, id: NodeId, inherited: ValueId?, value: ValueId) -> S
     added: Int(declares and not keeps),
   }
 }
+
+// What each node declares, and the value that it ends up with.
+pub data Placement { declared: List<ValueId?>, values: List<ValueId> }

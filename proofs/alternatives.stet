@@ -75,8 +75,8 @@ proof fn rival_is_offered<V: Equal>(
   require 0 <= at < nodes.size,
     found.choices.size == nodes.size,
     lists_ties_at(numbering, chosen, tied, at, found.choices[at])
-  require promises.is_as_cheap(nodes, cost, other_values, found, rival)
-  claim promises.offers(nodes, found, at, rival)
+  require plan_promises.is_as_cheap(nodes, cost, other_values, found, rival)
+  claim plan_promises.offers(nodes, found, at, rival)
 
   translation.values_are_allowed(nodes, other_values, numbering, rival)
   values = translation.values_for(numbering, rival)
@@ -111,7 +111,7 @@ proof fn example_is_a_rival<V: Equal>(
   require 0 <= at < nodes.size, numbering.values.get(value) == it.value
   require ties.is_example(tree, start, numbering.ids[at], value, it.is_declared, it.extra_removals)
 
-  claim promises.is_real(nodes, cost, other_values, found, at, it)
+  claim plan_promises.is_real(nodes, cost, other_values, found, at, it)
 
   completion.completing_loses_nothing(tree, start, it.extra_removals, nodes.size)
   values = completion.completed(tree, start, nodes.size)
@@ -119,8 +119,8 @@ proof fn example_is_a_rival<V: Equal>(
   translation.scores_agree(nodes, cost, numbering, rival, values)
 
   // This is the labeling that `is_real` asks for.
-  prove promises.is_as_cheap(nodes, cost, other_values, found, rival)
-    and promises.does(nodes, rival, at, it.value, it.is_declared)
+  prove plan_promises.is_as_cheap(nodes, cost, other_values, found, rival)
+    and plan_promises.does(nodes, rival, at, it.value, it.is_declared)
 }
 
 proof fn alternative_is_real<V: Equal>(
@@ -139,11 +139,11 @@ proof fn alternative_is_real<V: Equal>(
   require 0 <= at < nodes.size, numbering.values.get(value) == it.value
   require ties.is_real(tree, numbering.ids[at], value, it.is_declared, it.extra_removals)
 
-  claim promises.is_real(nodes, cost, other_values, found, at, it)
+  claim plan_promises.is_real(nodes, cost, other_values, found, at, it)
 
   prove every start: List<ValueId> {
     if ties.is_example(tree, start, numbering.ids[at], value, it.is_declared, it.extra_removals) {
-      promises.is_real(nodes, cost, other_values, found, at, it)
+      plan_promises.is_real(nodes, cost, other_values, found, at, it)
     }
   } by {
     example_is_a_rival(nodes, cost, other_values, numbering, found, at, it, value, start)
@@ -164,9 +164,9 @@ proof fn choice_is_true<V: Equal>(
   require hierarchy.is_faithful(nodes, cost, other_values, numbering), is_optimum(numbering, found)
   require every id, row in tied { ties.is_real_row(numbering.tree, id, row) }
   require lists_ties_at(numbering, chosen, tied, at, choice)
-  claim promises.has_no_repeats(choice)
+  claim plan_promises.has_no_repeats(choice)
   claim every it in choice.alternatives {
-    promises.is_real(nodes, cost, other_values, found, at, it)
+    plan_promises.is_real(nodes, cost, other_values, found, at, it)
   }
 
   id = numbering.ids[at]
@@ -174,7 +174,7 @@ proof fn choice_is_true<V: Equal>(
     every slot, value in numbering.tree.nodes[id].allowed {
       if it.value == numbering.values[value]
           and tied[id][slot].extra(it.is_declared) == it.extra_removals {
-        promises.is_real(nodes, cost, other_values, found, at, it)
+        plan_promises.is_real(nodes, cost, other_values, found, at, it)
       }
     }
   } by {
@@ -196,13 +196,13 @@ proof fn alternatives_are_right<V: Equal>(
   require every id, row in tied { ties.is_real_row(numbering.tree, id, row) }
   require found.choices.size == nodes.size,
     every at, choice in found.choices { lists_ties_at(numbering, chosen, tied, at, choice) }
-  claim promises.misses_no_tie(nodes, cost, other_values, found)
-  claim promises.lists_only_ties(nodes, cost, other_values, found)
+  claim plan_promises.misses_no_tie(nodes, cost, other_values, found)
+  claim plan_promises.lists_only_ties(nodes, cost, other_values, found)
 
   prove every rival: List<V> {
     every at in 0..nodes.size {
-      if promises.is_as_cheap(nodes, cost, other_values, found, rival) {
-        promises.offers(nodes, found, at, rival)
+      if plan_promises.is_as_cheap(nodes, cost, other_values, found, rival) {
+        plan_promises.offers(nodes, found, at, rival)
       }
     }
   } by {
@@ -210,8 +210,8 @@ proof fn alternatives_are_right<V: Equal>(
   }
 
   prove every at, choice in found.choices {
-    promises.has_no_repeats(choice) and every it in choice.alternatives {
-      promises.is_real(nodes, cost, other_values, found, at, it)
+    plan_promises.has_no_repeats(choice) and every it in choice.alternatives {
+      plan_promises.is_real(nodes, cost, other_values, found, at, it)
     }
   } by {
     choice_is_true(nodes, cost, other_values, numbering, chosen, tied, found, at, choice)

@@ -49,8 +49,8 @@ proof fn optimum_is_best<V: Equal>(
   found: Plan<V>,
 ) {
   require hierarchy.is_faithful(nodes, cost, other_values, numbering), is_optimum(numbering, found)
-  claim promises.is_cheapest(nodes, cost, other_values, found)
-  claim promises.disturbs_fewest(nodes, cost, other_values, found)
+  claim plan_promises.is_cheapest(nodes, cost, other_values, found)
+  claim plan_promises.disturbs_fewest(nodes, cost, other_values, found)
 
   prove every rival: List<V> {
     if labeling.is_valid(nodes, other_values, rival) {
@@ -69,7 +69,7 @@ proof fn cost_refusal_is_true<V: Equal>(
 ) {
   require hierarchy.is_faithful(nodes, cost, other_values, numbering)
   claim if optimum.optimum(numbering.tree).cost > Int.max_value() {
-    refusals.is_true(nodes, cost, other_values, :cost_too_large)
+    problems.is_true(nodes, cost, other_values, :cost_too_large)
   }
 
   prove every rival: List<V> {
@@ -96,8 +96,8 @@ proof fn promises_are_kept<V: Equal>(
   require search.is_right(numbering.tree, answer), found.cost == answer.cost
   require is_written(nodes, numbering, chosen, answer.tied, found, nodes.size)
 
-  claim promises.are_kept(nodes, cost, other_values, found)
-  claim refusals.is_well_formed(nodes, cost, other_values)
+  claim plan_promises.are_kept(nodes, cost, other_values, found)
+  claim problems.is_well_formed(nodes, cost, other_values)
 
   hierarchy.numbered_is_well_formed(nodes, cost, other_values, numbering)
   labels = translation.labels_for(numbering, chosen)

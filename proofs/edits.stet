@@ -46,7 +46,7 @@ spec fn describes<V: Equal>(nodes: [Node<V>], labels: [V], found: Plan<V>, count
 spec fn is_sound_answer<V: Equal>(
   nodes: [Node<V>],
   numbering: hierarchy.Numbering<V>,
-  chosen: placement.Placement,
+  chosen: numbered.Placement,
   tied: ties.Ties,
 ) -> Bool {
   hierarchy.is_copy(nodes, numbering)
@@ -118,7 +118,7 @@ proof fn edits_make_the_declarations<V: Equal>(
   require nodes.all_distinct(node => node.name),
     describes(nodes, labels, found, nodes.size),
     0 <= at < nodes.size
-  claim promises.declared_after(nodes[at], found) == labeling.declared_at(nodes, labels, at)
+  claim plan_promises.declared_after(nodes[at], found) == labeling.declared_at(nodes, labels, at)
 
   listing_is_exact(nodes, labels, :remove, nodes.size)
   listing_is_exact(nodes, labels, :add, nodes.size)
@@ -136,7 +136,7 @@ proof fn inheritance_makes_the_labels<V: Equal>(
 ) {
   require hierarchy.is_copy(nodes, numbering), describes(nodes, labels, found, nodes.size)
   require 0 <= at < nodes.size, numbering.ids[at] <= steps
-  claim promises.value_after(nodes, found, at, steps) == labels.get(at)
+  claim plan_promises.value_after(nodes, found, at, steps) == labels.get(at)
   decreases steps
 
   edits_make_the_declarations(nodes, labels, found, at)
@@ -154,21 +154,23 @@ proof fn edits_are_right<V: Equal>(
 ) {
   require hierarchy.is_copy(nodes, numbering), describes(nodes, labels, found, nodes.size)
   require labeling.is_valid(nodes, other_values, labels)
-  claim promises.labels_of(found) == labels
-  claim promises.has_true_choices(nodes, found) and promises.satisfies_every_leaf(nodes, found)
-  claim promises.leaves_pins_alone(nodes, found) and promises.adds_only_where_free(nodes, found)
-  claim promises.keeps_or_removes_each(nodes, found)
+  claim plan_promises.labels_of(found) == labels
+  claim plan_promises.has_true_choices(nodes, found)
+    and plan_promises.satisfies_every_leaf(nodes, found)
+  claim plan_promises.leaves_pins_alone(nodes, found)
+    and plan_promises.adds_only_where_free(nodes, found)
+  claim plan_promises.keeps_or_removes_each(nodes, found)
 
   prove every at in 0..nodes.size {
-    promises.declared_after(nodes[at], found) == labeling.declared_at(nodes, labels, at)
-      and promises.value_after(nodes, found, at, nodes.size) == labels[at]
+    plan_promises.declared_after(nodes[at], found) == labeling.declared_at(nodes, labels, at)
+      and plan_promises.value_after(nodes, found, at, nodes.size) == labels[at]
   } by {
     edits_make_the_declarations(nodes, labels, found, at)
     inheritance_makes_the_labels(nodes, numbering, labels, found, at, nodes.size)
   }
 
-  prove promises.leaves_pins_alone(nodes, found)
-      and promises.adds_only_where_free(nodes, found) by {
+  prove plan_promises.leaves_pins_alone(nodes, found)
+      and plan_promises.adds_only_where_free(nodes, found) by {
     listing_is_exact(nodes, labels, :keep, nodes.size)
     listing_is_exact(nodes, labels, :add, nodes.size)
   }

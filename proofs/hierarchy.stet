@@ -76,7 +76,7 @@ pub spec fn is_true_of_nodes<V: Equal>(
   problem: Problem,
 ) -> Bool {
   problem is not :negative_cost(_) | :cost_too_large
-    and refusals.is_true(nodes, (_, _) => 0, other_values, problem)
+    and problems.is_true(nodes, (_, _) => 0, other_values, problem)
 }
 
 pub spec fn is_true_of_shape<V>(nodes: [Node<V>], problem: Problem) -> Bool {
@@ -183,14 +183,14 @@ pub proof fn numbered_is_well_formed<V: Equal>(
   numbering: Numbering<V>,
 ) {
   require is_faithful(nodes, cost, other_values, numbering)
-  claim refusals.is_well_formed(nodes, cost, other_values)
+  claim problems.is_well_formed(nodes, cost, other_values)
 
   has_no_cycle(nodes, numbering.ids)
 }
 
 pub proof fn outlined_is_well_formed<V: Equal>(nodes: [Node<V>], shape: Outline) {
   require is_outline(nodes, shape)
-  claim refusals.is_well_formed(nodes, (_, _) => 0, [])
+  claim problems.is_well_formed(nodes, (_, _) => 0, [])
 
   has_no_cycle(nodes, shape.ids)
 }

@@ -1,12 +1,12 @@
 // What a Plan promises its caller, by the numbers of the rules in NOTES.md. `plan` and
 // `plan_with_costs` claim them.
 
-import ./hierarchy { Node }
 import ./labeling {
   accepts, additions, declares_today, existing_of, is_declared, is_valid, parent_of, removals,
   total_cost,
 }
-import ./overrides { Alternative, Choice, Declaration, Plan }
+import ../hierarchy { Node }
+import ../overrides { Alternative, Choice, Declaration, Plan }
 
 pub spec fn are_kept<V: Equal>(
   nodes: [Node<V>],

@@ -2,11 +2,11 @@
 // is the optimum plus what each node loses by its value, given its parent's. No such loss is
 // negative, so a placement is best exactly when they're all zero. None of this is compiled.
 
-import ./placement {
-  Placement, additions, change_cost, declared_at, existing_at, has_no_repeats, inherited_at,
-  is_allowed, is_lost, is_valid, removals, total_cost,
+import ../tree { NodeId, Placement, Score, Tree, ValueId }
+import ../promises/placement {
+  additions, change_cost, declared_at, existing_at, has_no_repeats, inherited_at, is_allowed,
+  is_lost, is_valid, removals, total_cost,
 }
-import ./tree { NodeId, Score, Tree, ValueId }
 
 // A Score whose numbers have no limit.
 pub spec data Total { cost: Int = 0, removed: Int = 0, added: Int = 0 }

@@ -2,8 +2,8 @@
 // subtree has no more nodes than the tree. None of this is compiled.
 
 import ./optimum { Total, best, best_among, children, paid }
-import ./placement
-import ./tree { Tree, ValueId }
+import ../tree { Tree, ValueId }
+import ../promises/placement
 
 // The total is no more than `count` nodes could run up.
 pub spec fn is_within(total: Total, count: Int) -> Bool {

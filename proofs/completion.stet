@@ -3,8 +3,8 @@
 // compiled.
 
 import ./optimum { Total, at_most, best, best_among, loss, lost, minus, plus, subtree }
-import ./placement { inherited_at, is_allowed }
-import ./tree { Tree, ValueId }
+import ../tree { Tree, ValueId }
+import ../promises/placement { inherited_at, is_allowed }
 
 // The first few values of a cheapest placement, which so far has `extra` more removals than it
 // must.

@@ -1,11 +1,11 @@
 // Carries facts between a labeling of the caller's nodes and the same one in the search's numbers.
 // None of this is compiled.
 
-import ./hierarchy { Node, Numbering, are_in_play, are_inverses, has_costs, is_copy, is_faithful }
-import ./labeling
 import ./optimum { Total, own_at }
-import ./placement
-import ./tree { ValueId }
+import ../hierarchy { Node, Numbering, are_in_play, are_inverses, has_costs, is_copy, is_faithful }
+import ../tree { ValueId }
+import ../promises/labeling
+import ../promises/placement
 
 // The labels and the numbered values are the same labeling.
 pub spec fn agree<V: Equal>(numbering: Numbering<V>, labels: [V], values: [ValueId]) -> Bool {

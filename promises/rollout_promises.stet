@@ -1,10 +1,10 @@
 // What a rollout promises its caller, by the numbers of the rules in NOTES.md. `rollout` claims
 // them. A state of the hierarchy is a list of what each node declares, in the nodes' order.
 
-import ./hierarchy { Node, Problem }
 import ./labeling { accepts, existing_of, parent_of }
-import ./overrides { Declaration, LeafChange, Plan, Refusal, Step }
-import ./refusals
+import ./problems
+import ../hierarchy { Node, Problem }
+import ../overrides { Declaration, LeafChange, Plan, Refusal, Step }
 
 pub spec fn are_kept<V: Equal>(
   nodes: [Node<V>],
@@ -212,7 +212,7 @@ pub spec fn keeps_to_limit<V>(limit: Int?, waves: [List<Step<V>>]) -> Bool {
 
 // Rule 13. There was no reason to refuse.
 pub spec fn has_no_fault<V: Equal>(nodes: [Node<V>], plan: Plan<V>) -> Bool {
-  refusals.is_well_formed(nodes, (_, _) => 0, []) and every at, node in nodes {
+  problems.is_well_formed(nodes, (_, _) => 0, []) and every at, node in nodes {
     not is_unexpected(plan, node)
       and not has_pin_in_the_way(plan, node)
       and if node.accepts is some(accepted) {
@@ -232,7 +232,7 @@ pub spec fn has_pin_in_the_way<V: Equal>(plan: Plan<V>, node: Node<V>) -> Bool {
 // Rule 13. A Problem is one of the five that mean a malformed hierarchy, and is true.
 pub spec fn is_true_problem<V: Equal>(nodes: [Node<V>], problem: Problem) -> Bool {
   problem is not :no_values | :negative_cost(_) | :cost_too_large
-    and refusals.is_true(nodes, (_, _) => 0, [], problem)
+    and problems.is_true(nodes, (_, _) => 0, [], problem)
 }
 
 // Rule 13.

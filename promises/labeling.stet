@@ -2,7 +2,7 @@
 // in these terms, which call nothing that the package does. A labeling is a list with a value for
 // each node, in the nodes' order.
 
-import ./hierarchy { Node }
+import ../hierarchy { Node }
 
 pub spec fn position_of<V>(nodes: [Node<V>], name: Text) -> Int? {
   nodes.find_where(node => node.name == name)

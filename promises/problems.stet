@@ -1,8 +1,8 @@
 // Rule 7 in NOTES.md: when each refusal is true, and what a hierarchy that gets a plan is like.
 // `plan` and `plan_with_costs` claim both.
 
-import ./hierarchy { Node, Problem }
 import ./labeling { accepts, is_in_play, is_valid, parent_of, position_of, total_cost }
+import ../hierarchy { Node, Problem }
 
 pub spec fn is_true<V: Equal>(
   nodes: [Node<V>],

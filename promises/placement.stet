@@ -1,10 +1,7 @@
 // What a placement is, when it's valid and what it's judged by, on a numbered tree. The search's
 // claims are stated in these terms, which call nothing that the search does.
 
-import ./tree { NodeId, Tree, ValueId }
-
-// What each node declares, and the value that it ends up with.
-pub data Placement { declared: List<ValueId?>, values: List<ValueId> }
+import ../tree { NodeId, Placement, Tree, ValueId }
 
 // The value of the node's parent, or none at the top.
 pub spec fn inherited_at(tree: Tree, values: [ValueId], id: Int) -> ValueId? {
