@@ -3,7 +3,7 @@
 
 import ./hierarchy { Node }
 import ./overrides { Plan, Step }
-import ./sankoff
+import ./search
 import ./ties { Ties }
 import ./tree { NodeId, Placement, Tree }
 import ./promises/placement { additions, has_no_repeats, is_valid, removals, total_cost }
@@ -88,7 +88,11 @@ pub proof fn forced_means_no_other_way(
   }
 }
 
-// The rest are about the search on a numbered tree, so they hold whatever the type of the values.
+// The rest are about `search.run`, and say more than the claims of `plan` in two ways. The search
+// sees only numbers, so they hold whatever the type of the values. And where removals aren't being
+// compared, they cover rivals that repeat what a node would inherit.
+
+// The chosen placement is valid. No other costs less, and no equally cheap one disturbs less.
 pub fn no_rival_is_better(tree: Tree, rival: Placement) -> Placement {
   proved require is_valid(tree, rival)
   spec is_as_cheap = total_cost(tree, rival.values) == total_cost(tree, result.values)
@@ -105,8 +109,7 @@ pub fn no_rival_is_better(tree: Tree, rival: Placement) -> Placement {
     additions(tree, result) <= additions(tree, rival)
   }
 
-  chosen = sankoff.best_placement(tree, sankoff.score_subtrees(tree))
-  proof optimum.nothing_is_lost(tree, chosen.values, tree.nodes.size)
+  chosen = search.run(tree).chosen
   proof optimum.score_is_optimum_plus_losses(tree, chosen)
   proof optimum.score_is_optimum_plus_losses(tree, rival)
   proof optimum.losses_only_grow(tree, rival.values, 0, tree.nodes.size)
@@ -134,10 +137,7 @@ pub fn no_tie_is_missed(tree: Tree, rival: Placement, id: NodeId) -> (Placement,
     ties.is_listed(tree, result.1, rival.values, id, extra)
   }
 
-  below = sankoff.score_subtrees(tree)
-  chosen = sankoff.best_placement(tree, below)
-  tied = ties.find_ties(tree, below)
-  proof optimum.nothing_is_lost(tree, chosen.values, tree.nodes.size)
+  search.Answer { chosen, tied, .. } = search.run(tree)
   proof optimum.score_is_optimum_plus_losses(tree, chosen)
   proof optimum.score_is_optimum_plus_losses(tree, rival)
   proof if total_cost(tree, rival.values) == total_cost(tree, chosen.values) {
