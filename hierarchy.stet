@@ -47,12 +47,12 @@ Problem is Shown {
 }
 
 // `ids[i]` is the number of the caller's node i, and a ValueId is a position in `values`.
-// `order` leads back from the numbers to the caller's positions.
+// The proofs also need the rest of the outline that `ids` came from.
 pub data Numbering<V> {
   tree: Tree,
   ids: List<NodeId>,
   values: List<V>,
-  order: ProofOnly<List<Size>>,
+  outline: ProofOnly<Outline>,
 }
 
 // Every change of value costs 1 in the result, until `set_costs` says otherwise.
@@ -66,11 +66,11 @@ pub fn number<V: Key + Copy>(nodes: [Node<V>], other_values: [V]) -> Numbering<V
 
   claim if fails problem { is_true_of_nodes(nodes, other_values, problem) }
 
-  Outline { ids, order, parent_ids } = take outline(nodes)
-  (tree_nodes, values) = number_values(nodes, other_values, order, parent_ids)
+  shape = outline(nodes)
+  (tree_nodes, values) = number_values(nodes, other_values, shape.order, shape.parent_ids)
 
   tree = Tree { nodes: tree_nodes, value_count: values.size, costs: :one_per_change }
-  Numbering { tree, ids, values, order: proof_only(order) }
+  Numbering { tree, values, outline: proof_only(shape), ids: take shape.ids }
 }
 
 pub fn Numbering.set_costs(edit self, cost: fn(V, V) -> Int) fails Problem {
@@ -104,7 +104,7 @@ pub fn outline<V>(nodes: [Node<V>]) -> Outline fails Problem {
   Outline { ids, order, parent_ids }
 }
 
-// Refuses a leaf as `number` does, without numbering any values.
+// Refuses a leaf that could have no value. Plans and rollouts both check each node with this.
 pub fn check_leaf<V: Equal>(node: Node<V>) fails Problem {
   accepted = node.accepts else return
   if accepted.is_empty() { fail :accepts_nothing(node.name) }
@@ -275,29 +275,31 @@ fn number_node<V: Key + Copy>(node: Node<V>, parent: NodeId?, values: Set<V>) ->
 
   claim if fails problem { is_true_of_node(node, values.is_empty(), problem) }
 
-  var allowed = accepted_ids(node, values)
-  existing = node.existing.value().map(value => id_of(value, values))
-  is_pinned = node.existing is :pinned(_)
-  if is_pinned {
-    allowed.retain(value => existing == value)
-    if allowed.is_empty() { fail :unacceptable_pin(node.name) }
+  check_leaf(node)
+  numbered.Node {
+    parent,
+    allowed: allowed_ids(node, values),
+    existing: node.existing.value().map(value => id_of(value, values)),
+    is_pinned: node.existing is :pinned(_),
   }
-
-  numbered.Node { parent, allowed, existing, is_pinned }
 }
 
-fn accepted_ids<V: Key + Copy>(node: Node<V>, values: Set<V>) -> List<ValueId> fails Problem {
-  claim if succeeds {
+// The values that the node may end up with, if it has passed `check_leaf`.
+fn allowed_ids<V: Key + Copy>(node: Node<V>, values: Set<V>) -> List<ValueId> fails Problem {
+  spec is_sound = node.accepts is not some([])
+    and if node.existing is :pinned(pin) { accepts(node, pin) }
+  claim if succeeds and is_sound {
     not result.is_empty()
       and result.all_distinct(id => id)
       and (every id in result { id < values.size })
-      and every id, value in listed(values) { result.has(id) == accepts(node, value) }
+      and every id, value in listed(values) { result.has(id) == may_have(node, value) }
   }
 
-  claim if fails problem { is_true_of_node(node, values.is_empty(), problem) }
+  claim if fails problem { problem is :no_values and values.is_empty() }
 
-  if node.accepts is some(accepted) {
-    if accepted.is_empty() { fail :accepts_nothing(node.name) }
+  if node.existing is :pinned(pin) {
+    [id_of(pin, values)]
+  } else if node.accepts is some(accepted) {
     Set.of(accepted.map(value => id_of(value, values))).into_list()
   } else {
     if values.is_empty() { fail :no_values }

@@ -13,24 +13,7 @@ pub spec fn is_faithful<V: Equal>(
     and has_costs(numbering.tree.costs, numbering.values, cost)
 }
 
-// The numbering has the same nodes, with the same parents, allowed values and declarations.
-pub spec fn is_copy<V: Equal>(nodes: [Node<V>], numbering: Numbering<V>) -> Bool {
-  nodes.all_distinct(node => node.name)
-    and numbering.tree.nodes.size == nodes.size
-    and are_inverses(numbering.ids, numbering.order, nodes.size)
-    and numbering.values.all_distinct(value => value)
-    and numbering.values.size == numbering.tree.value_count
-    and every at, node in nodes {
-      numbered_node = numbering.tree.nodes[numbering.ids[at]]
-      is_copy_of_node(node, numbered_node, numbering.values)
-        and if parent_of(nodes, at) is some(parent) {
-          numbered_node.parent == numbering.ids[parent]
-        } else {
-          node.parent is none and numbered_node.parent is none
-        }
-    }
-}
-
+// The names are distinct, and each node has a number that comes after its parent's.
 pub spec fn is_outline<V>(nodes: [Node<V>], shape: Outline) -> Bool {
   nodes.all_distinct(node => node.name)
     and are_inverses(shape.ids, shape.order, nodes.size)
@@ -41,6 +24,20 @@ pub spec fn is_outline<V>(nodes: [Node<V>], shape: Outline) -> Bool {
       } else {
         node.parent is none and shape.parent_ids[at] is none
       }
+    }
+}
+
+// The numbering has the same nodes, with the same parents, allowed values and declarations.
+pub spec fn is_copy<V: Equal>(nodes: [Node<V>], numbering: Numbering<V>) -> Bool {
+  is_outline(nodes, numbering.outline)
+    and numbering.ids == numbering.outline.ids
+    and numbering.tree.nodes.size == nodes.size
+    and numbering.values.all_distinct(value => value)
+    and numbering.values.size == numbering.tree.value_count
+    and every at, node in nodes {
+      numbered_node = numbering.tree.nodes[numbering.ids[at]]
+      is_copy_of_node(node, numbered_node, numbering.values)
+        and numbered_node.parent == numbering.outline.parent_ids[at]
     }
 }
 

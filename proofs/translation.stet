@@ -23,9 +23,9 @@ pub spec fn labels_for<V: Equal>(numbering: Numbering<V>, values: [ValueId]) -> 
 }
 
 pub spec fn values_for<V: Equal>(numbering: Numbering<V>, labels: [V]) -> [ValueId] {
-  require every at in numbering.order { at < labels.size }
+  require every at in numbering.outline.order { at < labels.size }
 
-  numbering.order.map(at => numbering.values.find(labels[at]) else 0)
+  numbering.outline.order.map(at => numbering.values.find(labels[at]) else 0)
 }
 
 pub spec fn score_of<V: Equal>(nodes: [Node<V>], cost: fn(V, V) -> Int, labels: [V]) -> Total {
@@ -128,19 +128,19 @@ pub proof fn scores_agree<V: Equal>(
 
   renumbered_sum(
     numbering.ids,
-    numbering.order,
+    numbering.outline.order,
     at => labeling.cost_at(nodes, cost, labels, at),
     id => own_at(tree, values, id).cost,
   )
   renumbered_sum(
     numbering.ids,
-    numbering.order,
+    numbering.outline.order,
     at => labeling.removal_at(nodes, labels, at),
     id => own_at(tree, values, id).removed,
   )
   renumbered_sum(
     numbering.ids,
-    numbering.order,
+    numbering.outline.order,
     at => labeling.addition_at(nodes, labels, at),
     id => own_at(tree, values, id).added,
   )
