@@ -86,7 +86,7 @@ pub fn outline<V>(nodes: [Node<V>]) -> Outline fails Problem {
   claim terminates
   claim never panics
   claim if succeeds { is_outline(nodes, result) }
-  claim if fails problem { is_true_of_shape(nodes, problem) }
+  claim if fails problem { problems.is_true_of_shape(nodes, problem) }
 
   parents = parent_positions(nodes)
   order = parents_first(nodes, parents)

@@ -44,7 +44,7 @@ pub fn rollout<V: Key + Copy + Owned>(
   claim terminates
   claim never panics
   claim if succeeds { rollout_promises.are_kept(nodes, plan, limit, result) }
-  claim if fails Problem(problem) { rollout_promises.is_true_problem(nodes, problem) }
+  claim if fails Problem(problem) { problems.is_malformed(nodes, problem) }
   claim if fails Refusal(refusal) {
     rollout_promises.is_true_refusal(nodes, plan, limit, refusal)
   }

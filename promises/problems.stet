@@ -1,5 +1,6 @@
-// Rule 7 in NOTES.md: when each refusal is true, and what a hierarchy that gets a plan is like.
-// `plan` and `plan_with_costs` claim both.
+// When each Problem is true, and what a hierarchy that has none is like. `plan` and
+// `plan_with_costs` claim both for rule 7 in NOTES.md. `rollout` claims the part that's about the
+// nodes alone, for rule 13.
 
 import ./labeling { accepts, is_in_play, is_valid, parent_of, position_of, total_cost }
 import ../hierarchy { Node, Problem }
@@ -11,15 +12,11 @@ pub spec fn is_true<V: Equal>(
   problem: Problem,
 ) -> Bool {
   match problem {
-    :duplicate_name(name) => is_repeated(nodes, name)
-    :unknown_parent(name) => any node in nodes {
-      node.name == name and lacks_its_parent(nodes, node)
-    }
-    :cycle(name) => any at, node in nodes { node.name == name and is_own_ancestor(nodes, at) }
-    :accepts_nothing(name) => any node in nodes { node.name == name and node.accepts is some([]) }
-    :unacceptable_pin(name) => any node in nodes {
-      node.name == name and node.existing is :pinned(pin) and not accepts(node, pin)
-    }
+    :duplicate_name(_)
+      | :unknown_parent(_)
+      | :cycle(_)
+      | :accepts_nothing(_)
+      | :unacceptable_pin(_) => is_malformed(nodes, problem)
     :no_values => not nodes.is_empty() and has_no_values(nodes, other_values)
     :negative_cost(amount) => amount < 0 and any from: V {
       any to: V {
@@ -32,22 +29,50 @@ pub spec fn is_true<V: Equal>(
   }
 }
 
-// The nodes form a hierarchy, and no cost is negative. The other reasons for a refusal are ruled
-// out by the plan's promises.
+// The problem is one of the five that mean a malformed hierarchy, and is true.
+pub spec fn is_malformed<V: Equal>(nodes: [Node<V>], problem: Problem) -> Bool {
+  is_true_of_shape(nodes, problem) or any node in nodes { is_true_of_leaf(node, problem) }
+}
+
+pub spec fn is_true_of_shape<V>(nodes: [Node<V>], problem: Problem) -> Bool {
+  match problem {
+    :duplicate_name(name) => is_repeated(nodes, name)
+    :unknown_parent(name) => any node in nodes {
+      node.name == name and lacks_its_parent(nodes, node)
+    }
+    :cycle(name) => any at, node in nodes { node.name == name and is_own_ancestor(nodes, at) }
+    else => false
+  }
+}
+
+pub spec fn is_true_of_leaf<V: Equal>(node: Node<V>, problem: Problem) -> Bool {
+  match problem {
+    :accepts_nothing(name) => node.name == name and node.accepts is some([])
+    :unacceptable_pin(name) =>
+      node.name == name and node.existing is :pinned(pin) and not accepts(node, pin)
+    else => false
+  }
+}
+
+// No name is repeated, no parent is missing, and there's no cycle.
+pub spec fn is_hierarchy<V>(nodes: [Node<V>]) -> Bool {
+  nodes.all_distinct(node => node.name) and every at, node in nodes {
+    not lacks_its_parent(nodes, node) and not is_own_ancestor(nodes, at)
+  }
+}
+
+// The nodes form a hierarchy, and no cost is negative. The other problems are ruled out by the
+// plan's promises.
 pub spec fn is_well_formed<V: Equal>(
   nodes: [Node<V>],
   cost: fn(V, V) -> Int,
   other_values: [V],
 ) -> Bool {
-  nodes.all_distinct(node => node.name)
-    and (every at, node in nodes {
-      not lacks_its_parent(nodes, node) and not is_own_ancestor(nodes, at)
-    })
-    and every from: V {
-      every to: V {
-        if is_change(nodes, other_values, from, to) { cost(from, to) >= 0 }
-      }
+  is_hierarchy(nodes) and every from: V {
+    every to: V {
+      if is_change(nodes, other_values, from, to) { cost(from, to) >= 0 }
     }
+  }
 }
 
 pub spec fn is_repeated<V>(nodes: [Node<V>], name: Text) -> Bool {

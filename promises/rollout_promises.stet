@@ -3,7 +3,7 @@
 
 import ./labeling { accepts, existing_of, parent_of }
 import ./problems
-import ../hierarchy { Node, Problem }
+import ../hierarchy { Node }
 import ../overrides { Declaration, LeafChange, Plan, Refusal, Step }
 
 pub spec fn are_kept<V: Equal>(
@@ -212,7 +212,7 @@ pub spec fn keeps_to_limit<V>(limit: Int?, waves: [List<Step<V>>]) -> Bool {
 
 // Rule 13. There was no reason to refuse.
 pub spec fn has_no_fault<V: Equal>(nodes: [Node<V>], plan: Plan<V>) -> Bool {
-  problems.is_well_formed(nodes, (_, _) => 0, []) and every at, node in nodes {
+  problems.is_hierarchy(nodes) and every at, node in nodes {
     not is_unexpected(plan, node)
       and not has_pin_in_the_way(plan, node)
       and if node.accepts is some(accepted) {
@@ -227,12 +227,6 @@ pub spec fn is_unexpected<V: Equal>(plan: Plan<V>, node: Node<V>) -> Bool {
 
 pub spec fn has_pin_in_the_way<V: Equal>(plan: Plan<V>, node: Node<V>) -> Bool {
   node.existing is :pinned(pin) and end_of(plan, node) != some(pin)
-}
-
-// Rule 13. A Problem is one of the five that mean a malformed hierarchy, and is true.
-pub spec fn is_true_problem<V: Equal>(nodes: [Node<V>], problem: Problem) -> Bool {
-  problem is not :no_values | :negative_cost(_) | :cost_too_large
-    and problems.is_true(nodes, (_, _) => 0, [], problem)
 }
 
 // Rule 13.

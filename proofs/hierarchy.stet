@@ -66,35 +66,16 @@ pub spec fn is_copy_of_node<V: Equal>(
 
 spec fn listed<V: Key>(values: Set<V>) -> [V] { values.items().map(item => item.key) }
 
-// The problem is true whatever the costs are.
-pub spec fn is_true_of_nodes<V: Equal>(
-  nodes: [Node<V>],
-  other_values: [V],
-  problem: Problem,
-) -> Bool {
-  problem is not :negative_cost(_) | :cost_too_large
-    and problems.is_true(nodes, (_, _) => 0, other_values, problem)
-}
-
-pub spec fn is_true_of_shape<V>(nodes: [Node<V>], problem: Problem) -> Bool {
-  match problem {
-    :duplicate_name(name) => is_repeated(nodes, name)
-    :unknown_parent(name) => any node in nodes {
-      node.name == name and lacks_its_parent(nodes, node)
-    }
-    :cycle(name) => any at, node in nodes { node.name == name and is_own_ancestor(nodes, at) }
-    else => false
-  }
+// The problem is one of those that don't depend on the costs, and is true.
+spec fn is_true_of_nodes<V: Equal>(nodes: [Node<V>], other_values: [V], problem: Problem) -> Bool {
+  problems.is_malformed(nodes, problem)
+    or (problem is :no_values
+      and not nodes.is_empty()
+      and problems.has_no_values(nodes, other_values))
 }
 
 spec fn is_true_of_node<V: Equal>(node: Node<V>, has_no_values: Bool, problem: Problem) -> Bool {
-  match problem {
-    :accepts_nothing(name) => name == node.name and node.accepts is some([])
-    :unacceptable_pin(name) =>
-      name == node.name and node.existing is :pinned(pin) and not accepts(node, pin)
-    :no_values => has_no_values
-    else => false
-  }
+  problems.is_true_of_leaf(node, problem) or (problem is :no_values and has_no_values)
 }
 
 pub spec fn are_in_play<V: Equal>(nodes: [Node<V>], other_values: [V], values: [V]) -> Bool {
@@ -173,6 +154,13 @@ proof fn has_no_cycle<V>(nodes: [Node<V>], ids: [Size]) {
   }
 }
 
+pub proof fn outlined_is_hierarchy<V>(nodes: [Node<V>], shape: Outline) {
+  require is_outline(nodes, shape)
+  claim problems.is_hierarchy(nodes)
+
+  has_no_cycle(nodes, shape.ids)
+}
+
 pub proof fn numbered_is_well_formed<V: Equal>(
   nodes: [Node<V>],
   cost: fn(V, V) -> Int,
@@ -182,12 +170,5 @@ pub proof fn numbered_is_well_formed<V: Equal>(
   require is_faithful(nodes, cost, other_values, numbering)
   claim problems.is_well_formed(nodes, cost, other_values)
 
-  has_no_cycle(nodes, numbering.ids)
-}
-
-pub proof fn outlined_is_well_formed<V: Equal>(nodes: [Node<V>], shape: Outline) {
-  require is_outline(nodes, shape)
-  claim problems.is_well_formed(nodes, (_, _) => 0, [])
-
-  has_no_cycle(nodes, shape.ids)
+  outlined_is_hierarchy(nodes, numbering.outline)
 }

@@ -508,5 +508,5 @@ proof fn rollout_promises_are_kept<V: Equal>(
   steps_are_exact(nodes, plan, work)
   leaves_are_exact(nodes, plan, work)
   leaves_are_at_nearest(nodes, plan, work)
-  hierarchy.outlined_is_well_formed(nodes, work.outline)
+  hierarchy.outlined_is_hierarchy(nodes, work.outline)
 }
