@@ -1,41 +1,56 @@
-// Leaves the steps of some listed nodes until last, as far as that's safe.
+// Leaves the steps of some listed nodes until last, as far as that's safe. As in README.md, the
+// order has three parts: the usual waves, the middle waves and the last wave. Only a branch with a
+// clash has steps in the middle waves.
 
 part of waves
 
 // The value that a node has, whether it's declared or inherited, now and at the end.
 pub data Values<V> { now: read V?, at_end: read V? }
 
-// Like `earliest`, but the listed steps go together after the others. In a branch where that would
-// harm a leaf, each step that has to wait for a listed one follows it. The listed steps that
-// nothing waits for still go at the very end, where they can't stall those. Some waves may be left
-// empty.
+// No tree that fits in memory comes near this. It keeps the sums of waves from overflowing.
+const max_last_wave = Size.largest() / 2
+
+// Where the second and third parts of the order start. Every branch goes by the same timetable,
+// which is why they all share the last wave.
+type Timetable { first_middle_wave: Size, last_wave: Size }
+
+// The middle waves only have waits that the usual ones have too, so as many again is room enough.
+fn timetable_after(usual: [Size?]) -> Timetable {
+  count = count_waves(usual)
+  Timetable { first_middle_wave: count, last_wave: 2 * count }
+}
+
+// Like `earliest`, but the listed steps go in the last wave. In a branch where that would harm a
+// leaf, the listed steps that others wait for go in the middle waves, and so do those others. Some
+// waves may be left empty.
 pub fn put_off<V: Equal>(tree: Tree, values: [Values<V>], is_listed: [Bool]) -> List<Size?> {
   require values.size == tree.nodes.size, is_listed.size == tree.nodes.size
   claim never panics
   claim if are_values(tree, values) { keeps_values(tree, values, result) }
 
   usual = earliest(tree)
-  count = count_waves(usual)
-  moved = List<Size?>.filled_by(tree.nodes.size, id => {
-    if is_listed[id] and usual[id] is not none { 2 * count } else { usual[id] }
+  timetable = timetable_after(usual)
+  without_middle = List<Size?>.filled_by(tree.nodes.size, id => {
+    if is_listed[id] and usual[id] is not none { timetable.last_wave } else { usual[id] }
   })
 
   needs = usual_needs(tree)
   branches = find_branches(tree)
-  clashes = find_clashes(tree, needs, values, moved, branches)
-  if not clashes.has(true) { return moved }
+  clashes = find_clashes(tree, needs, values, without_middle, branches)
+  if not clashes.has(true) { return without_middle }
 
-  followed = with_followers(tree, needs, is_listed, count)
-  mixed = List<Size?>.filled_by(tree.nodes.size, id => {
-    if branches[id] is some(branch) and clashes[branch] { followed[id] } else { moved[id] }
+  with_middle = use_middle_waves(tree, needs, is_listed, timetable)
+  schedule = List<Size?>.filled_by(tree.nodes.size, id => {
+    has_clash = branches[id] is some(branch) and clashes[branch]
+    if has_clash { with_middle[id] } else { without_middle[id] }
   })
 
   proof if are_values(tree, values) {
-    safe_waves_keep_values(tree, values, followed)
-    mixing_keeps_values(tree, values, branches, clashes, moved, followed, mixed)
+    safe_waves_keep_values(tree, values, with_middle)
+    mixing_keeps_values(tree, values, branches, clashes, without_middle, with_middle, schedule)
   }
 
-  mixed
+  schedule
 }
 
 // Names each node's branch by its top: the highest step at or above the node with no declaration
@@ -64,16 +79,24 @@ fn usual_needs(tree: Tree) -> List<Needs> {
   needs_from_below(tree, List.filled(tree.nodes.size, 0))
 }
 
-// Starts the listed steps that others wait for after the `count` usual waves. Those and their
-// followers take no more waves than usual, so the other listed steps go after twice as many.
-fn with_followers(tree: Tree, needs: [Needs], is_listed: [Bool], count: Size) -> List<Size?> {
-  require needs.size == is_listed.size == tree.nodes.size, count <= 2 * tree.nodes.size
+// The order for a branch with a clash. A listed step that others wait for is held back until the
+// middle waves, which takes those others there too. Any other listed step goes in the last wave,
+// where it can't stall them.
+fn use_middle_waves(
+  tree: Tree,
+  needs: [Needs],
+  is_listed: [Bool],
+  timetable: Timetable,
+) -> List<Size?> {
+  require needs.size == is_listed.size == tree.nodes.size
+  require timetable.first_middle_wave <= timetable.last_wave <= max_last_wave
   claim never panics
   claim is_safe(tree, result)
 
   is_awaited = find_awaited(tree, needs)
   not_before = List<Size>.filled_by(tree.nodes.size, id => {
-    if not is_listed[id] { 0 } else if is_awaited[id] { count } else { 2 * count }
+    if not is_listed[id] { return 0 }
+    if is_awaited[id] { timetable.first_middle_wave } else { timetable.last_wave }
   })
 
   earliest_from(tree, not_before)

@@ -48,7 +48,7 @@ type Needs { has_heir: Bool, hold: Size = 0 }
 // An addition with an heir has to land before anything changes between it and the heir's present
 // source, or at that source.
 fn needs_from_below(tree: Tree, not_before: [Size]) -> List<Needs> {
-  proved require not_before.size == tree.nodes.size, latest(not_before) <= 4 * tree.nodes.size
+  proved require not_before.size == tree.nodes.size, leaves_room(tree, not_before)
   claim never panics
   claim are_needs(tree, not_before, result, 0)
 
@@ -71,7 +71,7 @@ fn needs_from_below(tree: Tree, not_before: [Size]) -> List<Needs> {
 // Returns the earliest safe wave for each node's step, counted from 0, or none if it has no step.
 pub fn earliest(tree: Tree) -> List<Size?> {
   claim never panics
-  claim is_safe(tree, result) and are_before(result, 2 * tree.nodes.size)
+  claim is_safe(tree, result) and are_before(result, most_waves(tree))
 
   earliest_from(tree, List.filled(tree.nodes.size, 0))
 }
@@ -79,24 +79,24 @@ pub fn earliest(tree: Tree) -> List<Size?> {
 // The same, with no step before the wave that `not_before` gives for its node. A removal with an
 // heir has to wait until the node would inherit from its final source.
 fn earliest_from(tree: Tree, not_before: [Size]) -> List<Size?> {
-  proved require not_before.size == tree.nodes.size, latest(not_before) <= 4 * tree.nodes.size
+  proved require not_before.size == tree.nodes.size, leaves_room(tree, not_before)
   claim never panics
-  claim is_safe(tree, result) and are_before(result, latest(not_before) + 2 * tree.nodes.size)
+  claim is_safe(tree, result) and are_before(result, latest(not_before) + most_waves(tree))
 
   needs = needs_from_below(tree, not_before)
   var waves = List<Size?>()
-  var settled = List<Size>()  // The number of waves until a node is sure to have its final source.
+  var final_source_from = List<Size>()  // From this wave on, a node is sure of its final source.
   for id, node in tree.nodes {
     // These facts about each node and its parent are all that the proof of safety needs.
-    invariant waves.size == id and meets_needs(tree, not_before, needs, waves, settled)
-    invariant every count in settled { count <= latest(not_before) + tree.nodes.size + id }
+    invariant waves.size == id and meets_needs(tree, not_before, needs, waves, final_source_from)
+    invariant every wave in final_source_from { wave <= latest(not_before) + tree.nodes.size + id }
 
     Needs { has_heir, hold } = needs[id]
-    above = if node.parent is some(parent) { settled[parent] } else { 0 }
+    above = if node.parent is some(parent) { final_source_from[parent] } else { 0 }
     first = max(hold, not_before[id])
     wave = if has_heir and node.change is :remove { max(first, above) } else { first }
     waves.push(if node.change.is_step { wave } else { none })
-    settled.push(match node.change {
+    final_source_from.push(match node.change {
       :nothing => above
       :keep => 0
       :add | :replace => wave + 1
@@ -104,7 +104,7 @@ fn earliest_from(tree: Tree, not_before: [Size]) -> List<Size?> {
     })
   }
 
-  proof meeting_needs_is_safe(tree, not_before, needs, waves, settled)
+  proof meeting_needs_is_safe(tree, not_before, needs, waves, final_source_from)
   waves
 }
 

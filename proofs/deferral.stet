@@ -218,29 +218,30 @@ proof fn mixing_keeps_values<V: Equal>(
   values: [Values<V>],
   branches: [NodeId?],
   clashes: [Bool],
-  moved: [Size?],
-  followed: [Size?],
-  mixed: [Size?],
+  without_middle: [Size?],
+  with_middle: [Size?],
+  schedule: [Size?],
 ) {
-  require branches.size == mixed.size == tree.nodes.size, are_branches(tree, branches)
-  require has_each_step(tree, moved), keeps_values_elsewhere(tree, values, moved, branches, clashes)
-  require keeps_values(tree, values, followed)
-  require every id, slot in mixed {
-    slot == if is_in_clash(branches, clashes, id) { followed[id] } else { moved[id] }
+  require branches.size == schedule.size == tree.nodes.size, are_branches(tree, branches)
+  require has_each_step(tree, without_middle),
+    keeps_values_elsewhere(tree, values, without_middle, branches, clashes)
+  require keeps_values(tree, values, with_middle)
+  require every id, slot in schedule {
+    slot == if is_in_clash(branches, clashes, id) { with_middle[id] } else { without_middle[id] }
   }
 
-  claim keeps_values(tree, values, mixed)
+  claim keeps_values(tree, values, schedule)
 
   prove every current: Int {
     every landed: List<Bool> {
       every id, node in tree.nodes {
-        if is_stop(mixed, current, landed) and node.is_leaf {
+        if is_stop(schedule, current, landed) and node.is_leaf {
           follows_switch(tree, values, landed, id)
         }
       }
     }
   } by {
-    spec own = if is_in_clash(branches, clashes, id) { followed } else { moved }
+    spec own = if is_in_clash(branches, clashes, id) { with_middle } else { without_middle }
     spec other = stop_like(own, branches, branches[id], current, landed)
     other_branches_are_ignored(tree, values, branches, landed, other, id)
   }

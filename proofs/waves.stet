@@ -90,6 +90,14 @@ pub proof fn nearer_source_is_switch(tree: Tree, found: [Sources], id: Int) {
 
 spec fn latest(not_before: [Size]) -> Int { not_before.max() else 0 }
 
+// A node adds at most one wave to what the steps above it wait, and one to what those below it do.
+spec fn most_waves(tree: Tree) -> Int { 2 * tree.nodes.size }
+
+// However long the steps wait for each other, each wave's number fits in a Size.
+spec fn leaves_room(tree: Tree, not_before: [Size]) -> Bool {
+  latest(not_before) + most_waves(tree) <= Size.largest()
+}
+
 spec fn are_before(waves: [Size?], count: Int) -> Bool {
   every slot in waves {
     if slot is some(wave) { wave < count }
@@ -112,23 +120,24 @@ spec fn are_needs(tree: Tree, not_before: [Size], needs: [Needs], first: Int) ->
   }
 }
 
-// The first `waves.size` nodes wait as long as they have to, and aren't called settled too early.
+// The first `waves.size` nodes wait as long as they have to, and none is said to have its final
+// source too early.
 spec fn meets_needs(
   tree: Tree,
   not_before: [Size],
   needs: [Needs],
   waves: [Size?],
-  settled: [Size],
+  final_source_from: [Size],
 ) -> Bool {
   not_before.size == needs.size
-    and settled.size == waves.size <= needs.size == tree.nodes.size
+    and final_source_from.size == waves.size <= needs.size == tree.nodes.size
     and every id, slot in waves {
       node = tree.nodes[id]
-      above = if node.parent is some(parent) { settled[parent] } else { 0 }
+      above = if node.parent is some(parent) { final_source_from[parent] } else { 0 }
       (slot is not none) == node.change.is_step
-        and (node.change.declares_at_end or settled[id] >= above)
+        and (node.change.declares_at_end or final_source_from[id] >= above)
         and if slot is some(wave) {
-          needs[id].hold <= wave < settled[id]
+          needs[id].hold <= wave < final_source_from[id]
             and (node.change is :remove or wave == max(needs[id].hold, not_before[id]))
             and if needs[id].has_heir and node.change is :remove { wave >= above }
         }
@@ -140,16 +149,16 @@ proof fn heirs_are_safe(
   not_before: [Size],
   needs: [Needs],
   waves: [Size?],
-  settled: [Size],
+  final_source_from: [Size],
   current: Int,
   landed: [Bool],
   id: Int,
 ) {
   require are_needs(tree, not_before, needs, 0),
-    meets_needs(tree, not_before, needs, waves, settled)
+    meets_needs(tree, not_before, needs, waves, final_source_from)
   require waves.size == tree.nodes.size, is_stop(waves, current, landed), 0 <= id < waves.size
   claim if current < needs[id].hold { is_untouched(tree, landed, id) }
-  claim if current >= settled[id] { is_finished(tree, landed, id) }
+  claim if current >= final_source_from[id] { is_finished(tree, landed, id) }
   claim if needs[id].has_heir {
     is_untouched(tree, landed, id) or is_finished(tree, landed, id)
   }
@@ -157,7 +166,7 @@ proof fn heirs_are_safe(
   decreases id
 
   if tree.nodes[id].parent is some(parent) {
-    heirs_are_safe(tree, not_before, needs, waves, settled, current, landed, parent)
+    heirs_are_safe(tree, not_before, needs, waves, final_source_from, current, landed, parent)
   }
 }
 
@@ -166,10 +175,10 @@ proof fn meeting_needs_is_safe(
   not_before: [Size],
   needs: [Needs],
   waves: [Size?],
-  settled: [Size],
+  final_source_from: [Size],
 ) {
   require are_needs(tree, not_before, needs, 0),
-    meets_needs(tree, not_before, needs, waves, settled)
+    meets_needs(tree, not_before, needs, waves, final_source_from)
   require waves.size == tree.nodes.size
   claim is_safe(tree, waves)
 
@@ -182,7 +191,7 @@ proof fn meeting_needs_is_safe(
       }
     }
   } by {
-    heirs_are_safe(tree, not_before, needs, waves, settled, current, landed, id)
+    heirs_are_safe(tree, not_before, needs, waves, final_source_from, current, landed, id)
   }
 }
 
