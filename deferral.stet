@@ -102,15 +102,59 @@ fn use_middle_waves(
   earliest_from(tree, not_before)
 }
 
-// A node is sure to have its present value in each wave before `steady`, and its final one in each
-// wave from `settled` on. The defaults are for a value that never changes.
-type Course { steady: Int = Int.max_value(), settled: Int = 0 }
+// A node is sure to have its present value in each wave before `present_until`, and its final one
+// in each wave from `final_from` on. The defaults are for a value that never changes.
+type Course { present_until: Int = Int.max_value(), final_from: Int = 0 }
 
-// Marks the top of each branch that has a clash. In the others, each leaf keeps its present value
-// until the step that should change it lands, and has its final one from then on. Unlike
-// `earliest`, this lets a leaf pass through another source that has the right value, so a copy may
-// go before the copy above it. It's a clash if a leaf would rely on a value that a node has between
-// its `steady` and `settled` waves.
+// An addition hides what its node inherits, so it's late if that may have changed before it lands.
+// A removal uncovers it, so it's early if that may not be final yet.
+fn is_out_of_turn(change: Change, wave: Size, above: Course) -> Bool {
+  (change is :add and wave >= above.present_until)
+    or (change is :remove and wave < above.final_from)
+}
+
+// Works out each node's course, if the steps go in these waves.
+fn find_courses<V: Equal>(tree: Tree, values: [Values<V>], waves: [Size?]) -> List<Course> {
+  require values.size == waves.size == tree.nodes.size
+  spec is_sound = are_values(tree, values) and has_each_step(tree, waves)
+  claim result.size == tree.nodes.size
+  claim if is_sound { are_courses(tree, values, waves, result) }
+
+  var courses = List<Course>()
+  for id, node in tree.nodes {
+    invariant courses.size == id and if is_sound { are_courses(tree, values, waves, courses) }
+
+    above = if node.parent is some(parent) { courses[parent] } else { Course {} }
+    wave = waves[id] else {
+      courses.push(if node.change is :keep { Course {} } else { above })
+      continue
+    }
+
+    Values { now, at_end } = values[id]
+    if not is_out_of_turn(node.change, wave, above) {
+      courses.push(
+        if now == at_end { Course {} } else { Course { present_until: wave, final_from: wave + 1 } }
+      )
+    } else if node.change is :add {
+      // The node follows its parent until the addition lands.
+      is_repeat = node.parent is some(parent) and values[parent].at_end == at_end
+      final_from = if is_repeat { min(wave + 1, above.final_from) } else { wave + 1 }
+      courses.push(Course { ..above, final_from })
+    } else {
+      // The node follows its parent once the removal has landed.
+      is_repeat = node.parent is some(parent) and values[parent].now == now
+      present_until = if is_repeat { max(wave, above.present_until) } else { wave }
+      courses.push(Course { ..above, present_until })
+    }
+  }
+
+  courses
+}
+
+// Marks the top of each branch that has a clash, which is a step that has an heir and is out of
+// turn. In the others, each leaf keeps its present value until the step that should change it
+// lands, and has its final one from then on. Unlike `earliest`, this lets a leaf pass through
+// another source that has the right value, so a copy may go before the copy above it.
 fn find_clashes<V: Equal>(
   tree: Tree,
   needs: [Needs],
@@ -128,38 +172,19 @@ fn find_clashes<V: Equal>(
     keeps_values_elsewhere(tree, values, waves, branches, result)
   }
 
-  var courses = List<Course>(), clashes = List.filled(tree.nodes.size, false)
+  courses = find_courses(tree, values, waves)
+  var clashes = List.filled(tree.nodes.size, false)
   for id, node in tree.nodes {
-    invariant courses.size == id
-      and clashes.size == tree.nodes.size
+    invariant clashes.size == tree.nodes.size
       and if is_sound {
-        are_courses(tree, needs, values, waves, branches, clashes, courses)
+        heirs_follow_switches(tree, needs, values, waves, branches, clashes, id)
       }
 
-    above = if node.parent is some(parent) { courses[parent] } else { Course {} }
-    wave = waves[id] else {
-      courses.push(if node.change is :keep { Course {} } else { above })
-      continue
-    }
-
-    Values { now, at_end } = values[id]
-    branch = branches[id] else panic("every step is in a branch")
-    if node.change is :add and wave >= above.steady {
-      // What the node inherits may change before the addition hides it.
-      if needs[id].has_heir { clashes[branch] = true }
-      is_repeat = node.parent is some(parent) and values[parent].at_end == at_end
-      settled = if is_repeat { min(wave + 1, above.settled) } else { wave + 1 }
-      courses.push(Course { steady: above.steady, settled })
-    } else if node.change is :remove and wave < above.settled {
-      // The removal may uncover a value that isn't yet the final one.
-      if needs[id].has_heir { clashes[branch] = true }
-      is_repeat = node.parent is some(parent) and values[parent].now == now
-      steady = if is_repeat { max(wave, above.steady) } else { wave }
-      courses.push(Course { steady, settled: above.settled })
-    } else {
-      courses.push(
-        if now == at_end { Course {} } else { Course { steady: wave, settled: wave + 1 } }
-      )
+    wave = waves[id] else continue
+    parent = node.parent else continue
+    if needs[id].has_heir and is_out_of_turn(node.change, wave, courses[parent]) {
+      branch = branches[id] else panic("every step is in a branch")
+      clashes[branch] = true
     }
   }
 

@@ -141,29 +141,48 @@ spec fn keeps_values_elsewhere<V: Equal>(
   }
 }
 
-// The first `courses.size` nodes keep to their courses, and those with heirs follow their switches,
-// unless their branch has a clash.
+// Wherever the waves stop, the first `courses.size` nodes keep to their courses.
 spec fn are_courses<V: Equal>(
+  tree: Tree,
+  values: [Values<V>],
+  waves: [Size?],
+  courses: [Course],
+) -> Bool {
+  courses.size <= values.size and every current: Int {
+    every landed: List<Bool> {
+      every id, course in courses {
+        if is_stop(waves, current, landed) {
+          value = value_after(tree, values, landed, id)
+          (if current < course.present_until or course.present_until == Int.max_value() {
+            value == values[id].now
+          })
+            and if current >= course.final_from or course.final_from == 0 {
+              value == values[id].at_end
+            }
+        }
+      }
+    }
+  }
+}
+
+// Of the first `count` nodes, those with heirs follow their switches, unless their branch has a
+// clash.
+spec fn heirs_follow_switches<V: Equal>(
   tree: Tree,
   needs: [Needs],
   values: [Values<V>],
   waves: [Size?],
   branches: [NodeId?],
   clashes: [Bool],
-  courses: [Course],
+  count: Int,
 ) -> Bool {
-  courses.size <= needs.size == values.size and every current: Int {
+  count <= needs.size and every current: Int {
     every landed: List<Bool> {
-      every id, course in courses {
-        if is_stop(waves, current, landed) {
-          value = value_after(tree, values, landed, id)
-          (if current < course.steady or course.steady == Int.max_value() {
-            value == values[id].now
-          })
-            and (if current >= course.settled or course.settled == 0 { value == values[id].at_end })
-            and if needs[id].has_heir and not is_in_clash(branches, clashes, id) {
-              follows_switch(tree, values, landed, id)
-            }
+      every id in 0..count {
+        if is_stop(waves, current, landed)
+            and needs[id].has_heir
+            and not is_in_clash(branches, clashes, id) {
+          follows_switch(tree, values, landed, id)
         }
       }
     }
