@@ -52,10 +52,55 @@ pub fn rollout<V: Key + Copy + Owned>(
   most = limit else Int.max_value()
   if most < 1 { fail Refusal.limit_too_low(most) }
 
+  transition = checked_transition(nodes, plan)
+  changes = checked_leaf_changes(nodes, transition)
+  schedule = choose_schedule(nodes, transition, until_last)
+  parts = waves.group(transition.outline.ids.map(id => schedule[id]), most)
+
+  // Taking the targets out frees the rest of the transition, before the steps need the memory.
+  spec whole = transition
+  Transition { targets, .. } = take transition
+  steps = write_steps(nodes, targets, parts, changes)
+  proof rollout_promises_are_kept(nodes, plan, limit, Work<V> {
+    transition: whole,
+    changes,
+    schedule,
+    most,
+    parts,
+    steps,
+  })
+
+  steps
+}
+
+// What a plan does to the hierarchy as it is now. `targets` has what each node declares at the end,
+// by the caller's positions. `tree` and `sources` are by the numbers that `outline` gives.
+type Transition<V> {
+  outline: hierarchy.Outline,
+  targets: List<V?>,
+  tree: waves.Tree,
+  sources: List<waves.Sources>,
+}
+
+// Refuses a malformed hierarchy, and then a declaration that doesn't fit the plan.
+fn checked_transition<V: Key + Copy + Owned>(nodes: [Node<V>], plan: Plan<V>) -> Transition<V>
+    fails Problem | Refusal {
+  claim terminates
+  claim never panics
+  claim if succeeds {
+    is_transition(nodes, result) and fits_plan(nodes, plan, result.targets)
+  }
+
+  claim if fails Problem(problem) { problems.is_malformed(nodes, problem) }
+  claim if fails Refusal(refusal) {
+    refusal is not :limit_too_low(_)
+      and rollout_promises.is_true_refusal(nodes, plan, none, refusal)
+  }
+
   outline = hierarchy.outline(nodes)
   for at in outline.order { hierarchy.check_leaf(nodes[at]) }
 
-  targets = targets_for(nodes, plan)
+  targets = checked_targets(nodes, plan)
   tree = waves.Tree {
     nodes: outline.order.map(at => waves.Node {
       parent: outline.parent_ids[at],
@@ -65,56 +110,17 @@ pub fn rollout<V: Key + Copy + Owned>(
   }
 
   sources = waves.find_sources(tree)
-  proof sources_give_values(nodes, targets, outline, tree, sources)
-  changes = leaf_changes(nodes, targets, outline, sources)
-
-  spec values = values_at_sources(nodes, targets, outline, sources)
-  proof values_are_inherited(nodes, targets, outline, tree, sources)
-  schedule = if until_last.is_empty() {
-    earliest = waves.earliest(tree)
-    proof waves.safe_waves_keep_values(tree, values, earliest)
-    earliest
-  } else {
-    names = Set.of(until_last)
-    is_listed = outline.order.map(at => names.has(nodes[at].name))
-    waves.put_off(tree, values_from(nodes, targets, outline, sources), is_listed)
-  }
-
-  wave_at = outline.ids.map(id => schedule[id])
-  parts = waves.group(wave_at, most)
-  steps = parts.map(part => {
-    part.map(at => Step<V> {
-      node: nodes[at].name,
-      from: nodes[at].existing.value(),
-      to: targets[at],
-      leaves: changes[at],
-    })
-  })
-
-  proof rollout_promises_are_kept(nodes, plan, limit, Work<V> {
-    targets,
-    outline,
-    tree,
-    sources,
-    changes,
-    values,
-    schedule,
-    wave_at,
-    most,
-    parts,
-    steps,
-  })
-
-  steps
+  transition = Transition { outline, targets, tree, sources }
+  proof transition_is_true(nodes, transition)
+  transition
 }
 
-// What each node declares at the plan's end. A node that isn't there yet has to be where the plan
-// started, and unpinned. The plan starts and ends with nothing on a node that it doesn't know.
-fn targets_for<V: Key + Copy + Owned>(nodes: [Node<V>], plan: Plan<V>) -> List<V?> fails Refusal {
-  claim if succeeds {
-    result == rollout_promises.state_at_end(nodes, plan) and are_expected(nodes, plan)
-  }
-
+// What each node declares at the plan's end. A node that isn't there yet is refused unless it's
+// where the plan started, and unpinned. The plan starts and ends with nothing on a node that it
+// doesn't know.
+fn checked_targets<V: Key + Copy + Owned>(nodes: [Node<V>], plan: Plan<V>) -> List<V?>
+    fails Refusal {
+  claim if succeeds { fits_plan(nodes, plan, result) }
   claim if fails refusal {
     refusal is not :limit_too_low(_)
       and rollout_promises.is_true_refusal(nodes, plan, none, refusal)
@@ -159,53 +165,89 @@ fn change_to<V: Equal>(node: Node<V>, target: V?) -> waves.Change {
   if wanted == existing { :keep } else { :replace }
 }
 
-// Each node's value now and at the end, by its number. V isn't Copy here, since a long value may be
+// The values that a node gets from these sources. V isn't Copy here, since a long value may be
 // inherited by any number of nodes.
 fn values_from<V: Equal>(
   nodes: [Node<V>],
-  targets: [V?],
-  outline: hierarchy.Outline,
-  sources: [waves.Sources],
-) -> List<waves.Values<V>> {
-  claim result == values_at_sources(nodes, targets, outline, sources)
+  transition: Transition<V>,
+  sources: waves.Sources,
+) -> waves.Values<V> {
+  claim result == values_at_sources(nodes, transition, sources)
 
-  sources.map(own => waves.Values<V> {
-    now: if own.now is some(id) { nodes[outline.order[id]].existing.value() } else { none },
-    at_end: if own.at_end is some(id) { targets[outline.order[id]] } else { none },
-  })
+  order = transition.outline.order
+  waves.Values<V> {
+    now: if sources.now is some(id) { nodes[order[id]].existing.value() } else { none },
+    at_end: if sources.at_end is some(id) { transition.targets[order[id]] } else { none },
+  }
 }
 
-// Lists, for each node, the leaves whose value its step changes. A leaf goes from its present
-// source to its final one when the step at the nearer of them lands, which has the higher number.
-fn leaf_changes<V: Key + Copy + Owned>(
+// Lists, for each node, the leaves whose value its step changes, and refuses the first leaf that
+// would end without a value that it accepts. Checking that in a pass of its own is slower.
+fn checked_leaf_changes<V: Key + Copy + Owned>(
   nodes: [Node<V>],
-  targets: [V?],
-  outline: hierarchy.Outline,
-  sources: [waves.Sources],
+  transition: Transition<V>,
 ) -> List<List<LeafChange<V>>> fails Refusal {
-  spec is_sound = give_values(nodes, targets, outline, sources)
-  claim if succeeds and is_sound {
-    lists_changes(nodes, targets, outline, sources, result, nodes.size)
-  }
+  spec is_sound = is_transition(nodes, transition)
+  claim if succeeds and is_sound { lists_changes(nodes, transition, result, nodes.size) }
+  claim if fails refusal and is_sound { is_bad_end(nodes, transition.targets, refusal) }
 
-  claim if fails refusal and is_sound { is_true_of_leaf(nodes, targets, refusal) }
-
-  hierarchy.Outline { ids, order, .. } = outline
+  hierarchy.Outline { ids, order, .. } = transition.outline
   var changes = List.filled(nodes.size, List<LeafChange<V>>())
   for at, node in nodes {
-    invariant if is_sound { lists_changes(nodes, targets, outline, sources, changes, at) }
+    invariant if is_sound { lists_changes(nodes, transition, changes, at) }
 
     accepted = node.accepts else continue
-    waves.Sources { now, at_end } = sources[ids[at]]
-    last = at_end else fail :ends_without_value(node.name)
-    to = targets[order[last]] else panic("a source declares a value")
+    sources = transition.sources[ids[at]]
+    waves.Values { now, at_end } = values_from(nodes, transition, sources)
+    to = at_end else fail :ends_without_value(node.name)
     if not accepted.has(to) { fail :ends_unaccepted(node.name) }
+    if now == at_end { continue }
 
-    from: read V? = if now is some(id) { nodes[order[id]].existing.value() } else { none }
-    if from == some(to) { continue }
-    nearer = max(now else last, last)
-    changes[order[nearer]].push(LeafChange { leaf: node.name, from, to })
+    // The leaf changes when the step at the nearer source lands, which has the higher number.
+    nearer = max(sources.now else 0, sources.at_end else 0)
+    changes[order[nearer]].push(LeafChange { leaf: node.name, from: now, to })
   }
 
   changes
+}
+
+// Returns the wave of each node's step, by the node's number.
+fn choose_schedule<V: Equal>(
+  nodes: [Node<V>],
+  transition: Transition<V>,
+  until_last: [Text],
+) -> List<Size?> {
+  spec values = all_values(nodes, transition)
+  claim if is_transition(nodes, transition) { waves.keeps_values(transition.tree, values, result) }
+
+  Transition { outline, tree, sources, .. } = transition
+  if until_last.is_empty() {
+    earliest = waves.earliest(tree)
+    proof if is_transition(nodes, transition) {
+      waves.safe_waves_keep_values(tree, values, earliest)
+    }
+
+    return earliest
+  }
+
+  names = Set.of(until_last)
+  is_listed = outline.order.map(at => names.has(nodes[at].name))
+  waves.put_off(tree, sources.map(own => values_from(nodes, transition, own)), is_listed)
+}
+
+// `parts` has the positions of the nodes in each wave.
+fn write_steps<V: Key + Copy + Owned>(
+  nodes: [Node<V>],
+  targets: [V?],
+  parts: [List<Size>],
+  changes: [List<LeafChange<V>>],
+) -> List<List<Step<V>>> {
+  parts.map(part => {
+    part.map(at => Step<V> {
+      node: nodes[at].name,
+      from: nodes[at].existing.value(),
+      to: targets[at],
+      leaves: changes[at],
+    })
+  })
 }

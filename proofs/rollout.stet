@@ -3,12 +3,8 @@
 part of overrides
 
 // The tree has the caller's nodes, and says truly what the plan does to each.
-spec fn is_tree_of<V: Equal>(
-  nodes: [Node<V>],
-  targets: [V?],
-  outline: hierarchy.Outline,
-  tree: waves.Tree,
-) -> Bool {
+spec fn has_true_tree<V: Equal>(nodes: [Node<V>], transition: Transition<V>) -> Bool {
+  Transition { outline, targets, tree, .. } = transition
   hierarchy.is_outline(nodes, outline)
     and tree.nodes.size == nodes.size
     and targets.size == nodes.size
@@ -22,33 +18,39 @@ spec fn is_tree_of<V: Equal>(
     }
 }
 
+spec fn has_true_sources<V>(transition: Transition<V>) -> Bool {
+  transition.sources.size == transition.tree.nodes.size
+    and waves.are_sources(transition.tree, transition.sources)
+}
+
 spec fn value_at_source<V>(state: [V?], outline: hierarchy.Outline, source: Size?) -> V? {
   try state.get(try outline.order.get(try source))
 }
 
-// The sources give each node the values that it inherits, now and at the end.
-spec fn give_values<V: Equal>(
+spec fn values_at_sources<V: Equal>(
   nodes: [Node<V>],
-  targets: [V?],
-  outline: hierarchy.Outline,
-  sources: [waves.Sources],
-) -> Bool {
-  hierarchy.are_inverses(outline.ids, outline.order, nodes.size)
-    and sources.size == nodes.size
-    and targets.size == nodes.size
-    and every at in 0..nodes.size {
-      gives_values(nodes, targets, outline, sources, at, nodes.size)
-    }
+  transition: Transition<V>,
+  sources: waves.Sources,
+) -> waves.Values<V> {
+  waves.Values<V> {
+    now: value_at_source(rollout_promises.state_now(nodes), transition.outline, sources.now),
+    at_end: value_at_source(transition.targets, transition.outline, sources.at_end),
+  }
 }
 
-spec fn gives_values<V: Equal>(
+spec fn all_values<V: Equal>(nodes: [Node<V>], transition: Transition<V>) -> [waves.Values<V>] {
+  transition.sources.map(own => values_at_sources(nodes, transition, own))
+}
+
+// The node's sources hold the values that it finds, now and at the end, by looking `steps` nodes
+// up.
+spec fn inherits_from_sources<V: Equal>(
   nodes: [Node<V>],
-  targets: [V?],
-  outline: hierarchy.Outline,
-  sources: [waves.Sources],
+  transition: Transition<V>,
   at: Int,
   steps: Int,
 ) -> Bool {
+  Transition { outline, targets, sources, .. } = transition
   id = outline.ids.get(at) else return false
   own = sources.get(id) else return false
   state = rollout_promises.state_now(nodes)
@@ -60,82 +62,37 @@ spec fn gives_values<V: Equal>(
     and (to is none) == (own.at_end is none)
 }
 
-proof fn sources_give_values_at<V: Equal>(
+// The transition is true of the nodes, and its sources give each node the values that it has.
+spec fn is_transition<V: Equal>(nodes: [Node<V>], transition: Transition<V>) -> Bool {
+  has_true_tree(nodes, transition)
+    and has_true_sources(transition)
+    and waves.are_values(transition.tree, all_values(nodes, transition))
+    and every at in 0..nodes.size { inherits_from_sources(nodes, transition, at, nodes.size) }
+}
+
+proof fn sources_hold_the_values<V: Equal>(
   nodes: [Node<V>],
-  targets: [V?],
-  outline: hierarchy.Outline,
-  tree: waves.Tree,
-  sources: [waves.Sources],
+  transition: Transition<V>,
   at: Int,
   steps: Int,
 ) {
-  require is_tree_of(nodes, targets, outline, tree)
-  require sources.size == nodes.size, waves.are_sources(tree, sources)
-  require 0 <= at < nodes.size, outline.ids[at] <= steps
-  claim gives_values(nodes, targets, outline, sources, at, steps)
+  require has_true_tree(nodes, transition), has_true_sources(transition)
+  require 0 <= at < nodes.size, transition.outline.ids[at] <= steps
+  claim inherits_from_sources(nodes, transition, at, steps)
   decreases steps
 
   if labeling.parent_of(nodes, at) is some(parent) {
-    sources_give_values_at(nodes, targets, outline, tree, sources, parent, steps - 1)
+    sources_hold_the_values(nodes, transition, parent, steps - 1)
   }
 }
 
-proof fn sources_give_values<V: Equal>(
-  nodes: [Node<V>],
-  targets: [V?],
-  outline: hierarchy.Outline,
-  tree: waves.Tree,
-  sources: [waves.Sources],
-) {
-  require is_tree_of(nodes, targets, outline, tree)
-  require sources.size == nodes.size, waves.are_sources(tree, sources)
-  claim give_values(nodes, targets, outline, sources)
+proof fn transition_is_true<V: Equal>(nodes: [Node<V>], transition: Transition<V>) {
+  require has_true_tree(nodes, transition), has_true_sources(transition)
+  claim is_transition(nodes, transition)
 
-  prove every at in 0..nodes.size {
-    gives_values(nodes, targets, outline, sources, at, nodes.size)
-  } by {
-    sources_give_values_at(nodes, targets, outline, tree, sources, at, nodes.size)
+  prove every at in 0..nodes.size { inherits_from_sources(nodes, transition, at, nodes.size) } by {
+    sources_hold_the_values(nodes, transition, at, nodes.size)
   }
-}
-
-spec fn values_at_sources<V: Equal>(
-  nodes: [Node<V>],
-  targets: [V?],
-  outline: hierarchy.Outline,
-  sources: [waves.Sources],
-) -> [waves.Values<V>] {
-  sources.map(own => waves.Values<V> {
-    now: value_at_source(rollout_promises.state_now(nodes), outline, own.now),
-    at_end: value_at_source(targets, outline, own.at_end),
-  })
-}
-
-// `values` has each node's value now and at the end, which is its own if it declares one.
-spec fn have_values<V: Equal>(
-  nodes: [Node<V>],
-  targets: [V?],
-  outline: hierarchy.Outline,
-  values: [waves.Values<V>],
-) -> Bool {
-  values.size == nodes.size == targets.size == outline.ids.size and every at, id in outline.ids {
-    values.get(id) is some(own)
-      and own.now == rollout_promises.value_now(nodes, at)
-      and own.at_end == rollout_promises.value_in(nodes, targets, at)
-  }
-}
-
-proof fn values_are_inherited<V: Equal>(
-  nodes: [Node<V>],
-  targets: [V?],
-  outline: hierarchy.Outline,
-  tree: waves.Tree,
-  sources: [waves.Sources],
-) {
-  require is_tree_of(nodes, targets, outline, tree), give_values(nodes, targets, outline, sources)
-  require waves.are_sources(tree, sources)
-
-  spec values = values_at_sources(nodes, targets, outline, sources)
-  claim waves.are_values(tree, values) and have_values(nodes, targets, outline, values)
 }
 
 spec fn ends_well<V: Equal>(nodes: [Node<V>], targets: [V?], at: Int) -> Bool {
@@ -144,7 +101,8 @@ spec fn ends_well<V: Equal>(nodes: [Node<V>], targets: [V?], at: Int) -> Bool {
   }
 }
 
-spec fn is_true_of_leaf<V: Equal>(nodes: [Node<V>], targets: [V?], refusal: Refusal) -> Bool {
+// The refusal names a leaf that ends without a value that it accepts, and says truly how.
+spec fn is_bad_end<V: Equal>(nodes: [Node<V>], targets: [V?], refusal: Refusal) -> Bool {
   any at, node in nodes {
     value = rollout_promises.value_in(nodes, targets, at)
     node.accepts is some(accepted)
@@ -156,8 +114,17 @@ spec fn is_true_of_leaf<V: Equal>(nodes: [Node<V>], targets: [V?], refusal: Refu
   }
 }
 
+// The targets are the plan's end, and no node's declaration is a reason to refuse it.
+spec fn fits_plan<V: Equal>(nodes: [Node<V>], plan: Plan<V>, targets: [V?]) -> Bool {
+  targets == rollout_promises.state_at_end(nodes, plan) and every node in nodes {
+    not rollout_promises.is_unexpected(plan, node)
+      and not rollout_promises.has_pin_in_the_way(plan, node)
+  }
+}
+
 // The position of the node whose step takes this one from its present source to its final one.
-spec fn switch_for(outline: hierarchy.Outline, sources: [waves.Sources], at: Int) -> Int? {
+spec fn switch_for<V>(transition: Transition<V>, at: Int) -> Int? {
+  Transition { outline, sources, .. } = transition
   outline.order.get(waves.nearer(try sources.get(try outline.ids.get(at))))
 }
 
@@ -175,21 +142,21 @@ spec fn is_change_at<V: Equal>(
     and change.from != some(change.to)
 }
 
-// The first `count` nodes end well, and are listed at their switches just if their values change.
+// The first `count` nodes end well, and are listed at their switches just if their values
+// change.
 spec fn lists_changes<V: Equal>(
   nodes: [Node<V>],
-  targets: [V?],
-  outline: hierarchy.Outline,
-  sources: [waves.Sources],
+  transition: Transition<V>,
   changes: [List<LeafChange<V>>],
   count: Int,
 ) -> Bool {
+  targets = transition.targets
   changes.size == nodes.size
     and (every at in 0..count { ends_well(nodes, targets, at) })
     and (every step_at, listed in changes {
       every change in listed {
         any at in 0..count {
-          is_change_at(nodes, targets, at, change) and switch_for(outline, sources, at) == step_at
+          is_change_at(nodes, targets, at, change) and switch_for(transition, at) == step_at
         }
       }
     })
@@ -198,7 +165,7 @@ spec fn lists_changes<V: Equal>(
           and node.accepts is not none
           and rollout_promises.value_now(nodes, at)
             != rollout_promises.value_in(nodes, targets, at) {
-        switch_for(outline, sources, at) is some(step_at)
+        switch_for(transition, at) is some(step_at)
           and changes.get(step_at) is some(listed)
           and any change in listed { change.leaf == node.name }
       }
@@ -207,26 +174,30 @@ spec fn lists_changes<V: Equal>(
 
 // All that `rollout` works out on the way to its answer.
 spec data Work<V> {
-  targets: List<V?>,
-  outline: hierarchy.Outline,
-  tree: waves.Tree,
-  sources: List<waves.Sources>,
+  transition: Transition<V>,
   changes: List<List<LeafChange<V>>>,
-  values: List<waves.Values<V>>,
   schedule: List<Size?>,
-  wave_at: List<Size?>,
   most: Int,
   parts: List<List<Size>>,
   steps: List<List<Step<V>>>,
 }
 
-spec fn is_ordered<V: Equal>(nodes: [Node<V>], work: Work<V>) -> Bool {
-  is_tree_of(nodes, work.targets, work.outline, work.tree)
-    and waves.keeps_values(work.tree, work.values, work.schedule)
-    and work.wave_at.size == nodes.size
-    and (every at, id in work.outline.ids { work.wave_at[at] == work.schedule[id] })
-    and waves.is_grouping(work.wave_at, work.most, work.parts)
-    and work.changes.size == nodes.size
+// The schedule, by the caller's positions.
+spec fn wave_at<V>(work: Work<V>) -> [Size?] {
+  work.transition.outline.ids.map(id => work.schedule.get(id) else none)
+}
+
+// The schedule harms no leaf, and the steps are those that it gives, cut to the limit.
+spec fn has_safe_steps<V: Equal>(nodes: [Node<V>], work: Work<V>) -> Bool {
+  is_transition(nodes, work.transition)
+    and waves.keeps_values(work.transition.tree, all_values(nodes, work.transition), work.schedule)
+    and waves.is_grouping(wave_at(work), work.most, work.parts)
+    and writes_parts(nodes, work)
+}
+
+// Each position in the parts has become the step for its node.
+spec fn writes_parts<V: Equal>(nodes: [Node<V>], work: Work<V>) -> Bool {
+  work.changes.size == work.transition.targets.size == nodes.size
     and work.steps.size == work.parts.size
     and every n, wave in work.steps {
       wave.size == work.parts[n].size and every slot, step in wave {
@@ -234,22 +205,20 @@ spec fn is_ordered<V: Equal>(nodes: [Node<V>], work: Work<V>) -> Bool {
         at < nodes.size
           and step.node == nodes[at].name
           and step.from == labeling.existing_of(nodes[at])
-          and step.to == work.targets[at]
+          and step.to == work.transition.targets[at]
           and step.leaves == work.changes[at]
       }
     }
 }
 
-spec fn is_listed<V: Equal>(nodes: [Node<V>], work: Work<V>) -> Bool {
-  work.sources.size == nodes.size
-    and waves.are_sources(work.tree, work.sources)
-    and give_values(nodes, work.targets, work.outline, work.sources)
-    and have_values(nodes, work.targets, work.outline, work.values)
-    and lists_changes(nodes, work.targets, work.outline, work.sources, work.changes, nodes.size)
+spec fn has_true_changes<V: Equal>(nodes: [Node<V>], work: Work<V>) -> Bool {
+  lists_changes(nodes, work.transition, work.changes, nodes.size)
 }
 
 spec fn landed_in<V: Equal>(nodes: [Node<V>], work: Work<V>, state: [V?]) -> [Bool] {
-  work.outline.order.map(at => state.get(at) != rollout_promises.state_now(nodes).get(at))
+  work.transition.outline.order.map(
+    at => state.get(at) != rollout_promises.state_now(nodes).get(at)
+  )
 }
 
 // Each node declares what it does now or what it will at the end.
@@ -262,7 +231,7 @@ spec fn is_between<V: Equal>(nodes: [Node<V>], targets: [V?], state: [V?]) -> Bo
 // The wave, before any was cut, that a part came from. Past the last part, it's past every wave.
 spec fn whole_wave<V>(work: Work<V>, current: Int) -> Int {
   part = work.parts.get(current) else return 1 << 60
-  waves.wave_of(work.wave_at, part.first() else 0)
+  waves.wave_of(wave_at(work), part.first() else 0)
 }
 
 proof fn node_is_at_stop<V: Equal>(
@@ -272,10 +241,10 @@ proof fn node_is_at_stop<V: Equal>(
   state: [V?],
   at: Int,
 ) {
-  require is_ordered(nodes, work), rollout_promises.is_stop(nodes, work.steps, current, state)
+  require has_safe_steps(nodes, work), rollout_promises.is_stop(nodes, work.steps, current, state)
   require 0 <= at < nodes.size
-  claim state[at] == labeling.existing_of(nodes[at]) or state[at] == work.targets[at]
-  claim if work.wave_at[at] is some(wave) {
+  claim state[at] == labeling.existing_of(nodes[at]) or state[at] == work.transition.targets[at]
+  claim if wave_at(work)[at] is some(wave) {
     if state[at] == labeling.existing_of(nodes[at]) {
       wave >= whole_wave(work, current)
     } else {
@@ -290,15 +259,14 @@ proof fn node_is_at_stop<V: Equal>(
 }
 
 proof fn values_agree<V: Equal>(nodes: [Node<V>], work: Work<V>, state: [V?], at: Int, steps: Int) {
-  require is_tree_of(nodes, work.targets, work.outline, work.tree)
-  require have_values(nodes, work.targets, work.outline, work.values)
-  require is_between(nodes, work.targets, state), 0 <= at < nodes.size
-  require work.outline.ids[at] <= steps
+  require is_transition(nodes, work.transition)
+  require is_between(nodes, work.transition.targets, state), 0 <= at < nodes.size
+  require work.transition.outline.ids[at] <= steps
   claim rollout_promises.value_within(nodes, state, at, steps) == waves.value_after(
-    work.tree,
-    work.values,
+    work.transition.tree,
+    all_values(nodes, work.transition),
     landed_in(nodes, work, state),
-    work.outline.ids[at],
+    work.transition.outline.ids[at],
   )
 
   decreases steps
@@ -315,18 +283,19 @@ proof fn stop_is_safe<V: Equal>(
   state: [V?],
   at: Int,
 ) {
-  require is_ordered(nodes, work), rollout_promises.is_stop(nodes, work.steps, current, state)
-  require have_values(nodes, work.targets, work.outline, work.values), 0 <= at < nodes.size
+  require has_safe_steps(nodes, work), rollout_promises.is_stop(nodes, work.steps, current, state)
+  require 0 <= at < nodes.size
 
   spec landed = landed_in(nodes, work, state)
-  claim is_between(nodes, work.targets, state)
+  claim is_between(nodes, work.transition.targets, state)
   claim if nodes[at].accepts is not none {
     rollout_promises.value_in(nodes, state, at)
-      == if landed.get(waves.switch_of(work.tree, work.outline.ids[at])) == true {
-        rollout_promises.value_in(nodes, work.targets, at)
-      } else {
-        rollout_promises.value_now(nodes, at)
-      }
+      == if landed.get(waves.switch_of(work.transition.tree, work.transition.outline.ids[at]))
+          == true {
+            rollout_promises.value_in(nodes, work.transition.targets, at)
+          } else {
+            rollout_promises.value_now(nodes, at)
+          }
   }
 
   prove every other, slot in work.schedule {
@@ -338,7 +307,7 @@ proof fn stop_is_safe<V: Equal>(
       }
     }
   } by {
-    node_is_at_stop(nodes, work, current, state, work.outline.order[other])
+    node_is_at_stop(nodes, work, current, state, work.transition.outline.order[other])
   }
 
   prove waves.is_stop(work.schedule, whole_wave(work, current), landed)
@@ -347,55 +316,61 @@ proof fn stop_is_safe<V: Equal>(
 
 // A node has a step just if it needs one.
 proof fn needed_step_exists<V: Equal>(nodes: [Node<V>], work: Work<V>, at: Int) {
-  require is_ordered(nodes, work), 0 <= at < nodes.size
-  require labeling.existing_of(nodes[at]) != work.targets[at]
+  require has_safe_steps(nodes, work), 0 <= at < nodes.size
+  require labeling.existing_of(nodes[at]) != work.transition.targets[at]
   claim any wave in work.steps {
     any step in wave {
       step.node == nodes[at].name
-        and step.to == work.targets[at]
+        and step.to == work.transition.targets[at]
         and step.leaves == work.changes[at]
     }
   }
 }
 
 proof fn steps_are_exact<V: Equal>(nodes: [Node<V>], plan: Plan<V>, work: Work<V>) {
-  require is_ordered(nodes, work), work.targets == rollout_promises.state_at_end(nodes, plan)
+  require has_safe_steps(nodes, work),
+    work.transition.targets == rollout_promises.state_at_end(nodes, plan)
   claim rollout_promises.has_exact_steps(nodes, plan, work.steps)
 }
 
 proof fn last_stop_is_the_end<V: Equal>(nodes: [Node<V>], work: Work<V>, state: [V?]) {
-  require is_ordered(nodes, work)
+  require has_safe_steps(nodes, work)
   claim rollout_promises.is_stop(nodes, work.steps, work.steps.size, state)
-    == (state == work.targets)
+    == (state == work.transition.targets)
 }
 
 proof fn switch_makes_the_change<V: Equal>(nodes: [Node<V>], work: Work<V>, at: Int, step_at: Int) {
-  require is_ordered(nodes, work), is_listed(nodes, work), 0 <= at < nodes.size
-  require switch_for(work.outline, work.sources, at) == step_at, nodes[at].accepts is not none
+  require has_safe_steps(nodes, work), has_true_changes(nodes, work), 0 <= at < nodes.size
+  require switch_for(work.transition, at) == step_at, nodes[at].accepts is not none
 
   spec from = rollout_promises.value_now(nodes, at)
-  spec to = rollout_promises.value_in(nodes, work.targets, at)
+  spec to = rollout_promises.value_in(nodes, work.transition.targets, at)
 
   require from != to
 
-  claim 0 <= step_at < nodes.size and labeling.existing_of(nodes[step_at]) != work.targets[step_at]
+  claim 0 <= step_at < nodes.size
+    and labeling.existing_of(nodes[step_at]) != work.transition.targets[step_at]
   claim every current: Int {
     every state: List<V?> {
       if rollout_promises.is_stop(nodes, work.steps, current, state) {
         rollout_promises.value_in(nodes, state, at)
-          == if state[step_at] == work.targets[step_at] { to } else { from }
+          == if state[step_at] == work.transition.targets[step_at] { to } else { from }
       }
     }
   } by {
     stop_is_safe(nodes, work, current, state, at)
   }
 
-  waves.nearer_source_is_switch(work.tree, work.sources, work.outline.ids[at])
+  waves.nearer_source_is_switch(
+    work.transition.tree,
+    work.transition.sources,
+    work.transition.outline.ids[at],
+  )
 }
 
 proof fn leaves_are_exact<V: Equal>(nodes: [Node<V>], plan: Plan<V>, work: Work<V>) {
-  require is_ordered(nodes, work), is_listed(nodes, work)
-  require work.targets == rollout_promises.state_at_end(nodes, plan)
+  require has_safe_steps(nodes, work), has_true_changes(nodes, work)
+  require work.transition.targets == rollout_promises.state_at_end(nodes, plan)
   claim rollout_promises.lists_exact_leaves(nodes, plan, work.steps)
 
   prove every n, wave in work.steps {
@@ -419,7 +394,7 @@ proof fn leaves_are_exact<V: Equal>(nodes: [Node<V>], plan: Plan<V>, work: Work<
       }
     }
   } by {
-    if switch_for(work.outline, work.sources, at) is some(step_at) {
+    if switch_for(work.transition, at) is some(step_at) {
       switch_makes_the_change(nodes, work, at, step_at)
       needed_step_exists(nodes, work, step_at)
     }
@@ -433,11 +408,12 @@ proof fn switch_is_nearest<V: Equal>(
   at: Int,
   steps: Int,
 ) {
-  require is_tree_of(nodes, work.targets, work.outline, work.tree)
-  require work.targets == rollout_promises.state_at_end(nodes, plan)
-  require 0 <= at < nodes.size, work.outline.ids[at] <= steps
-  claim if work.outline.order.get(waves.switch_of(work.tree, work.outline.ids[at]))
-      is some(step_at) {
+  require has_true_tree(nodes, work.transition)
+  require work.transition.targets == rollout_promises.state_at_end(nodes, plan)
+  require 0 <= at < nodes.size, work.transition.outline.ids[at] <= steps
+  claim if work.transition.outline.order.get(
+    waves.switch_of(work.transition.tree, work.transition.outline.ids[at])
+  ) is some(step_at) {
     rollout_promises.nearest_to_declare(nodes, plan, at, steps) == nodes[step_at].name
   }
 
@@ -449,8 +425,8 @@ proof fn switch_is_nearest<V: Equal>(
 }
 
 proof fn leaves_are_at_nearest<V: Equal>(nodes: [Node<V>], plan: Plan<V>, work: Work<V>) {
-  require is_ordered(nodes, work), is_listed(nodes, work)
-  require work.targets == rollout_promises.state_at_end(nodes, plan)
+  require has_safe_steps(nodes, work), has_true_changes(nodes, work)
+  require work.transition.targets == rollout_promises.state_at_end(nodes, plan)
   claim rollout_promises.lists_leaves_at_nearest(nodes, plan, work.steps)
 
   prove every n, wave in work.steps {
@@ -463,16 +439,13 @@ proof fn leaves_are_at_nearest<V: Equal>(nodes: [Node<V>], plan: Plan<V>, work: 
     }
   } by {
     if labeling.position_of(nodes, change.leaf) is some(at) {
-      waves.nearer_source_is_switch(work.tree, work.sources, work.outline.ids[at])
+      waves.nearer_source_is_switch(
+        work.transition.tree,
+        work.transition.sources,
+        work.transition.outline.ids[at],
+      )
       switch_is_nearest(nodes, plan, work, at, nodes.size)
     }
-  }
-}
-
-spec fn are_expected<V: Equal>(nodes: [Node<V>], plan: Plan<V>) -> Bool {
-  every node in nodes {
-    not rollout_promises.is_unexpected(plan, node)
-      and not rollout_promises.has_pin_in_the_way(plan, node)
   }
 }
 
@@ -482,8 +455,8 @@ proof fn rollout_promises_are_kept<V: Equal>(
   limit: Int?,
   work: Work<V>,
 ) {
-  require is_ordered(nodes, work), is_listed(nodes, work), are_expected(nodes, plan)
-  require work.targets == rollout_promises.state_at_end(nodes, plan)
+  require has_safe_steps(nodes, work), has_true_changes(nodes, work)
+  require fits_plan(nodes, plan, work.transition.targets)
   require work.most >= 1, limit is none or limit == work.most
   claim rollout_promises.are_kept(nodes, plan, limit, work.steps)
 
@@ -500,7 +473,8 @@ proof fn rollout_promises_are_kept<V: Equal>(
   }
 
   prove every state: List<V?> {
-    rollout_promises.is_stop(nodes, work.steps, work.steps.size, state) == (state == work.targets)
+    rollout_promises.is_stop(nodes, work.steps, work.steps.size, state)
+      == (state == work.transition.targets)
   } by {
     last_stop_is_the_end(nodes, work, state)
   }
@@ -508,5 +482,5 @@ proof fn rollout_promises_are_kept<V: Equal>(
   steps_are_exact(nodes, plan, work)
   leaves_are_exact(nodes, plan, work)
   leaves_are_at_nearest(nodes, plan, work)
-  hierarchy.outlined_is_hierarchy(nodes, work.outline)
+  hierarchy.outlined_is_hierarchy(nodes, work.transition.outline)
 }
