@@ -57,6 +57,9 @@ pub fn rollout<V: Key + Copy + Owned>(
   schedule = choose_schedule(nodes, transition, until_last)
   parts = waves.group(transition.outline.ids.map(id => schedule[id]), most)
 
+  // Without this step, it takes a long search to prove that `write_steps` doesn't panic.
+  prove parts.all(part => part.all(at => at < nodes.size))
+
   // Taking the targets out frees the rest of the transition, before the steps need the memory.
   spec whole = transition
   Transition { targets, .. } = take transition
@@ -217,16 +220,14 @@ fn choose_schedule<V: Equal>(
   transition: Transition<V>,
   until_last: [Text],
 ) -> List<Size?> {
+  spec is_sound = is_transition(nodes, transition)
   spec values = all_values(nodes, transition)
-  claim if is_transition(nodes, transition) { waves.keeps_values(transition.tree, values, result) }
+  claim if is_sound { waves.keeps_values(transition.tree, values, result) }
 
   Transition { outline, tree, sources, .. } = transition
   if until_last.is_empty() {
     earliest = waves.earliest(tree)
-    proof if is_transition(nodes, transition) {
-      waves.safe_waves_keep_values(tree, values, earliest)
-    }
-
+    proof if is_sound { waves.safe_waves_keep_values(tree, values, earliest) }
     return earliest
   }
 
@@ -242,6 +243,9 @@ fn write_steps<V: Key + Copy + Owned>(
   parts: [List<Size>],
   changes: [List<LeafChange<V>>],
 ) -> List<List<Step<V>>> {
+  require targets.size == changes.size == nodes.size
+  claim are_steps_for(nodes, targets, parts, changes, result)
+
   parts.map(part => {
     part.map(at => Step<V> {
       node: nodes[at].name,

@@ -192,21 +192,27 @@ spec fn has_safe_steps<V: Equal>(nodes: [Node<V>], work: Work<V>) -> Bool {
   is_transition(nodes, work.transition)
     and waves.keeps_values(work.transition.tree, all_values(nodes, work.transition), work.schedule)
     and waves.is_grouping(wave_at(work), work.most, work.parts)
-    and writes_parts(nodes, work)
+    and are_steps_for(nodes, work.transition.targets, work.parts, work.changes, work.steps)
 }
 
 // Each position in the parts has become the step for its node.
-spec fn writes_parts<V: Equal>(nodes: [Node<V>], work: Work<V>) -> Bool {
-  work.changes.size == work.transition.targets.size == nodes.size
-    and work.steps.size == work.parts.size
-    and every n, wave in work.steps {
-      wave.size == work.parts[n].size and every slot, step in wave {
-        at = work.parts[n][slot]
+spec fn are_steps_for<V: Equal>(
+  nodes: [Node<V>],
+  targets: [V?],
+  parts: [List<Size>],
+  changes: [List<LeafChange<V>>],
+  steps: [List<Step<V>>],
+) -> Bool {
+  changes.size == targets.size == nodes.size
+    and steps.size == parts.size
+    and every n, wave in steps {
+      wave.size == parts[n].size and every slot, step in wave {
+        at = parts[n][slot]
         at < nodes.size
           and step.node == nodes[at].name
           and step.from == labeling.existing_of(nodes[at])
-          and step.to == work.transition.targets[at]
-          and step.leaves == work.changes[at]
+          and step.to == targets[at]
+          and step.leaves == changes[at]
       }
     }
 }
