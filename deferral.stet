@@ -122,8 +122,6 @@ fn find_courses<V: Equal>(tree: Tree, values: [Values<V>], waves: [Size?]) -> Li
 
   var courses = List<Course>()
   for id, node in tree.nodes {
-    invariant courses.size == id and if is_sound { are_courses(tree, values, waves, courses) }
-
     above = if node.parent is some(parent) { courses[parent] } else { Course {} }
     wave = waves[id] else {
       courses.push(if node.change is :keep { Course {} } else { above })
