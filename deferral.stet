@@ -72,6 +72,7 @@ fn find_branches(tree: Tree) -> List<NodeId?> {
   branches
 }
 
+// This meets the `proved require` of `needs_from_below`, which generic code mustn't have to.
 fn usual_needs(tree: Tree) -> List<Needs> {
   claim never panics
   claim marks_heirs(tree, result)
@@ -149,10 +150,10 @@ fn find_courses<V: Equal>(tree: Tree, values: [Values<V>], waves: [Size?]) -> Li
   courses
 }
 
-// Marks the top of each branch that has a clash, which is a step that has an heir and is out of
-// turn. In the others, each leaf keeps its present value until the step that should change it
-// lands, and has its final one from then on. Unlike `earliest`, this lets a leaf pass through
-// another source that has the right value, so a copy may go before the copy above it.
+// Marks the top of each branch that has a clash, where a step with an heir is out of turn. In the
+// other branches, each leaf keeps its present value until the step that should change it lands, and
+// has its final one from then on. Unlike `earliest`, this lets a leaf pass through another source
+// that has the right value, so a copy may go before the copy above it.
 fn find_clashes<V: Equal>(
   tree: Tree,
   needs: [Needs],
